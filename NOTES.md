@@ -1,0 +1,15 @@
+# Notes
+
+## Open questions about the spec
+- **How many inks?** The spec speaks of one row of keys, so the press has one ink, and its color is a density. A four-color press would be four of these.
+- **When has a change taken effect?** Ink on rollers approaches its new level and never quite arrives. Here a change has taken effect after 150 sheets, by when even the slowest strip is within one reading (0.01) of where it will end. A change is a move of any key, or a new job's plates.
+- **Do good sheets stay good when a target changes?** They do. A sheet is judged once, by the targets that held when it was printed.
+- **Should anything survive a restart, or need a sign-in?** The spec asks for neither. The press is kept in memory, and anyone who can reach its port may work it.
+
+## Rules that must always hold
+1. Neighboring keys never differ by more than the blade can bend.
+2. A key that I've locked never moves.
+3. No correction is based on a sheet printed before the last change took effect.
+4. Only sheets within tolerance count toward my order. Every other sheet is reported as waste, and no more are printed once the order is filled.
+5. If two of my pages share a strip and no color suits both, I'm told which, and I'm never told so when one does.
+6. A job that can't be printed stops, and doesn't waste paper without end.
