@@ -1,0 +1,33 @@
+// press --listen HOST:PORT [--keys N] [--bend N]
+//
+// A simulated offset press, which clients work over TCP. README.md describes the protocol.
+
+import cli
+import net
+import shared_state
+import tasks
+import server/listener
+import ./blade { Bend, Blade, KeyCount }
+import ./talk { Shared }
+
+data Options is cli.Cli {
+  listen: net.Address,  // where clients connect
+  keys: KeyCount = 24,  // how many ink keys there are, each with its own strip of the sheet
+  bend: Bend = 200,     // how far neighboring keys may differ, where 1000 is fully open
+}
+
+// The exit code is 2 for a bad option, and 1 for any other failure.
+fn main() {
+  options = cli.read<Options>("press")
+  with Shared = shared_state.new(Blade(options.keys, options.bend)) {
+    has_listened = listener.serve(
+      options.listen.host,
+      options.listen.port,
+      talk.options,
+      port => Console.line("listening on {options.listen.line_with_port(port)}"),
+      connection => talk.handle_connection(edit connection),
+      talk.send_goodbye,
+    )
+    if not has_listened { tasks.quit(1) }
+  }
+}

@@ -1,0 +1,11 @@
+// Words the replies. Clients count keys and strips from 1, and the code counts them from 0.
+import ./blade { Blade }
+
+pub fn keys(blade: Blade) -> Text {
+  var reply = ""
+  for i, key in blade.keys {
+    reply.add("key {i + 1} opening={key.opening} {if key.is_locked { "locked" } else { "free" }}\n")
+  }
+
+  reply + "OK keys={blade.keys.size} bend={blade.bend}"
+}
