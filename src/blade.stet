@@ -1,4 +1,6 @@
-// The blade of the ink fountain, and the row of keys that hold it open.
+// The blade of the ink fountain, and the row of keys that hold it open. Only this module can
+// move a key.
+import ./refusal { Refusal }
 
 pub const max_keys = 64
 pub const fully_open = 1000
@@ -12,8 +14,61 @@ pub data Key { opening: Opening = 0, is_locked: Bool = false }
 pub type Blade { pub readonly keys: List<Key>, pub readonly bend: Bend }
   // Neighboring keys never differ by more than the blade can bend.
   claim every i in 1..@keys.size { -@bend <= @keys[i].opening - @keys[i - 1].opening <= @bend }
+  // A locked key never moves.
+  claim every method { keeps_locked_keys(old @keys, @keys) }
+
+pub spec fn keeps_locked_keys(before: [Key], after: [Key]) -> Bool {
+  after.size == before.size and every i in 0..before.size {
+    if before[i].is_locked { after[i].opening == before[i].opening }
+  }
+}
+
+pub spec fn has_same_locks(before: [Key], after: [Key]) -> Bool {
+  after.size == before.size
+    and every i in 0..before.size { after[i].is_locked == before[i].is_locked }
+}
 
 // Every key starts shut and unlocked.
 pub fn Blade.new(key_count: KeyCount, bend: Bend) -> Blade {
   Blade { keys: List.filled(key_count, Key {}), bend }
 }
+
+pub fn Blade.openings(self) -> List<Opening> { @keys.map(key => key.opening) }
+
+pub fn Blade.set_lock(edit self, key: Size, is_locked: Bool) {
+  claim succeeds == (key < old @keys.size)
+  claim if succeeds { @keys[key].is_locked == is_locked }
+  claim every i in 0..@keys.size {
+    @keys[i].opening == old @keys[i].opening and (i == key or @keys[i] == old @keys[i])
+  }
+
+  if key >= @keys.size { fail Refusal.no_such_key }
+  @keys[key].is_locked = is_locked
+}
+
+// Sets one key by hand. The blade drags the others along, no further than it has to.
+pub fn Blade.set(edit self, key: Size, opening: Opening) {
+  claim if succeeds { key < @keys.size and @keys[key].opening == opening }
+  claim if fails { @keys == old @keys }
+  claim has_same_locks(old @keys, @keys)
+
+  if key >= @keys.size { fail Refusal.no_such_key }
+  var dragged = List<Key>()
+  for i, each in @keys {
+    invariant dragged.size == i
+    invariant every j in 0..i {
+      dragged[j].opening == drag(@keys[j].opening, opening, (j - key).abs() * @bend)
+        and dragged[j].is_locked == @keys[j].is_locked
+        and (not @keys[j].is_locked or dragged[j] == @keys[j])
+    }
+
+    moved = drag(each.opening, opening, (i - key).abs() * @bend)
+    if each.is_locked and moved != each.opening { fail Refusal.locked }
+    dragged.push(Key { ..each, opening: moved })
+  }
+
+  @keys = dragged
+}
+
+// Returns the opening nearest to `from` that's within `slack` of `to`.
+fn drag(from: Opening, to: Opening, slack: Size) -> Opening { from.clamp(to - slack, to + slack) }

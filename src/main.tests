@@ -25,6 +25,35 @@ test "the keys start shut" {
   })
 }
 
+test "one client's lock holds against another's SET" {
+  with_server(() => {
+    expect send("a", "SET 1 300\nLOCK 1") == "OK\nOK"
+    expect send("b", "SET 2 501") == "ERR locked that would move a locked key"
+    expect send("b", "SET 2 500") == "OK"
+    expect send("b", "KEYS") == """
+      key 1 opening=300 locked
+      key 2 opening=500 free
+      key 3 opening=300 free
+      key 4 opening=100 free
+      OK keys=4 bend=200
+      """
+
+    expect send("a", "UNLOCK 1\nSET 2 501") == "OK\nOK"
+  })
+}
+
+test "a key or an opening that's out of range is refused" {
+  with_server(() => {
+    for request in ["SET 0 1", "SET 1 1001", "SET 1 -1", "LOCK x", "LOCK 99999999999999999999"] {
+      expect send("a", request).starts_with("ERR bad_value ")
+    }
+
+    for request in ["SET 5 1", "LOCK 5", "UNLOCK 5"] {
+      expect send("a", request).starts_with("ERR no_such_key ")
+    }
+  })
+}
+
 test "a line that isn't a command closes the connection, but a wrong argument doesn't" {
   with_server(() => {
     expect send("a", "KEYS 1").starts_with("ERR arguments ")

@@ -2,4 +2,7 @@
 pub table Refusal | explanation: Str {
   unknown         | "there's no such command"
   arguments       | "the command has the wrong number of arguments"
+  bad_value       | "an argument is malformed or out of range"
+  no_such_key     | "the press has no key with that number"
+  locked          | "that would move a locked key"
 }

@@ -37,6 +37,14 @@ pub fn handle_connection(edit connection: listener.Connection) {
 fn respond(request: Request) -> Text {
   match request {
     :keys => shared_state.read(Shared, blade => reports.keys(blade))
+    :set(key, opening) => {
+      shared_state.change(Shared, (blade, _) => blade.set(key, opening))
+      "OK"
+    }
+    :set_lock(key, is_locked) => {
+      shared_state.change(Shared, (blade, _) => blade.set_lock(key, is_locked))
+      "OK"
+    }
   }
 }
 
