@@ -1,0 +1,27 @@
+// How a film of ink looks on paper. A thicker film is darker, but each extra bit adds less.
+
+// The press has one ink, so its color is an optical density, which is read to two places.
+pub type Density = Decimal(2)
+
+// An endlessly thick film would have this density. It also sets the unit of a film's thickness.
+const max_density = 3.0
+
+pub fn to_float(density: Density) -> F64 { F64(density.units) / 100.0 }
+
+// Returns what a densitometer reads from this film.
+pub fn reading(film: F64) -> Density {
+  hundredths = 100.0 * max_density * (1.0 - (-film).exp())
+  Density.units(hundredths.round().to_int() else panic("a film's thickness is finite"))
+}
+
+// Returns the film that has this density.
+pub fn film_for(density: F64) -> F64 {
+  require density < max_density
+
+  -(1.0 - density / max_density).ln()
+}
+
+test "a density's film reads as that density" {
+  density = Density.units(each(0..300))
+  expect reading(film_for(to_float(density))) == density
+}

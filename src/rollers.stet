@@ -1,0 +1,81 @@
+// The rollers that carry ink from the keys to the plate. With each sheet, a strip's film gains what
+// its key let through a while ago, loses some to the paper and some to the fountain, and trades
+// some with its neighbors.
+//
+// A strip's coverage is the share of it that takes ink, from 0 to 1.
+import random
+import ./blade { KeyCount, Opening }
+
+const travel_sheets = 10      // How long ink takes to get from a key to the plate.
+const feed_per_step = 0.0003  // The film that a key adds per sheet, for each step that it's open.
+
+// These are shares of a strip's film, per sheet.
+const solid_take = 0.18  // What the paper takes, if the whole strip is covered.
+const backflow = 0.06    // What goes back to the fountain.
+const bleed = 0.05       // What goes to each neighbor.
+
+// This many sheets after a change, every strip is within one reading of where it will end. The
+// slowest case is a blank strip that has to drain from fully open, by backflow alone.
+pub const settle_sheets = travel_sheets + 140
+
+// How far, in percent, a key may feed more or less than it should.
+pub type Wear = Int where 0 <= it <= 25
+
+pub type Rollers {
+  pub readonly film: List<F64>,
+  in_transit: Deque<List<Opening>>,  // The openings that recent sheets were fed with, oldest first.
+  feed_factors: List<F64>,           // Each key's wear, which the controls don't get to see.
+}
+
+// The rollers start clean. The seed picks how each key is worn.
+pub fn Rollers.new(key_count: KeyCount, wear: Wear, seed: Int) -> Rollers {
+  var rng = random.new(seed), feed_factors = List<F64>(), in_transit = Deque<List<Opening>>()
+  for _ in 0..key_count {
+    feed_factors.push(1.0 + F64(wear) / 100.0 * (2.0 * rng.float() - 1.0))
+  }
+
+  for _ in 0..travel_sheets { in_transit.push_back(List.filled(key_count, 0)) }
+
+  Rollers { film: List.filled(key_count, 0.0), in_transit, feed_factors }
+}
+
+// Turns the rollers by one sheet.
+pub fn Rollers.turn(edit self, take openings: List<Opening>, coverage: [F64]) {
+  require openings.size == @film.size and coverage.size == @film.size
+
+  @in_transit.push_back(openings)
+  arriving = @in_transit.pop_front() else panic("an item was just added")
+  last = @film.size - 1
+  next = List.filled_by(@film.size, i => {
+    // No ink bleeds off the ends of the rollers.
+    (left, here, right) = (@film[max(i - 1, 0)], @film[i], @film[min(i + 1, last)])
+    fed = F64(arriving[i]) * feed_per_step * @feed_factors[i]
+    here + fed - loss(coverage[i]) * here + bleed * (left + right - 2.0 * here)
+  })
+
+  @film = next
+}
+
+fn loss(coverage: F64) -> F64 { backflow + solid_take * coverage }
+
+// Returns the film that unworn keys would end up giving, if they were left at these openings.
+// That's where each strip's gains equal its losses, a tridiagonal system that Thomas's algorithm
+// solves.
+pub fn steady_film(openings: [Opening], coverage: [F64]) -> List<F64> {
+  require openings.size == coverage.size
+
+  // After the first pass, strip i's film is film[i] + shares[i] times the next strip's.
+  var film = List<F64>(), shares = List<F64>(), left_film = 0.0, left_share = 0.0
+  for i, opening in openings {
+    neighbors = min(i, 1) + min(openings.size - 1 - i, 1)
+    outflow = loss(coverage[i]) + bleed * (F64(neighbors) - left_share)
+    left_film = (F64(opening) * feed_per_step + bleed * left_film) / outflow
+    left_share = bleed / outflow
+    film.push(left_film)
+    shares.push(left_share)
+  }
+
+  for i in reverse 1..film.size { film[i - 1] += shares[i - 1] * film[i] }
+
+  film
+}
