@@ -5,4 +5,7 @@ pub table Refusal | explanation: Str {
   bad_value       | "an argument is malformed or out of range"
   no_such_key     | "the press has no key with that number"
   locked          | "that would move a locked key"
+  off_sheet       | "the page doesn't fit on the sheet"
+  overlap         | "the page overlaps another"
+  duplicate       | "another page has that name"
 }

@@ -1,0 +1,60 @@
+// The pages of one sheet, and what they ask of each strip.
+import ./blade { KeyCount }
+import ./ink { Density }
+import ./page { Page }
+import ./refusal { Refusal }
+
+pub type RowCount = Int where 1 <= it <= 16
+
+pub type Layout {
+  pub readonly strip_count: KeyCount,
+  pub readonly row_count: RowCount,
+  pub readonly pages: List<Page> = [],
+}
+  claim every page in @pages { page.first_strip + page.coverage.size <= @strip_count }
+
+pub fn Layout.new(strip_count: KeyCount, row_count: RowCount) -> Layout {
+  Layout { strip_count, row_count }
+}
+
+pub fn Layout.add(edit self, take page: Page) {
+  if page.row >= @row_count or page.coverage.size > @strip_count - page.first_strip {
+    fail Refusal.off_sheet
+  }
+
+  if @pages.any(other => other.name == page.name) { fail Refusal.duplicate }
+  if @pages.any(other => other.overlaps(page)) { fail Refusal.overlap }
+  @pages.push(page)
+}
+
+// Returns the share of each strip that takes ink, from 0 to 1.
+pub fn Layout.coverage(self) -> List<F64> {
+  List.filled_by(
+    @strip_count,
+    strip => F64(@pages.sum(page => Int(page.coverage_in(strip)))) / F64(100 * @row_count),
+  )
+}
+
+// Wherever a page has ink, the sheet's density is no further from its target than its tolerance.
+pub spec fn is_within_tolerance(pages: [Page], densities: [Density]) -> Bool {
+  every page in pages {
+    every i, percent in page.coverage {
+      percent == 0
+        or (page.first_strip + i < densities.size
+          and (densities[page.first_strip + i].units - page.target.units).abs()
+            <= page.tolerance.units)
+    }
+  }
+}
+
+// Says whether a sheet with these densities, one for each strip, is good.
+pub fn Layout.accepts(self, densities: [Density]) -> Bool {
+  require densities.size == @strip_count
+  claim result == is_within_tolerance(@pages, densities)
+
+  @pages.all(page => {
+    every i, percent in page.coverage {
+      percent == 0 or page.accepts(densities[page.first_strip + i])
+    }
+  })
+}

@@ -1,0 +1,34 @@
+import ./samples { layout_of, page_at }
+
+fn photo_over_text() -> Layout {
+  layout_of(4, 2, [
+    page_at("photo", 0, 0, 1.45, [80, 60]),
+    page_at("text", 1, 1, 1.40, [20, 10, 0]),
+  ])
+}
+
+test "a strip's coverage comes from all the pages that lie in it" {
+  expect photo_over_text().coverage() == [0.4, 0.4, 0.05, 0.0]
+}
+
+test "a sheet is good only if every page is within tolerance wherever it has ink" {
+  layout = photo_over_text()
+  expect layout.accepts([1.50, 1.45, 1.35, 0.00])
+  expect layout.accepts([1.40, 1.40, 1.45, 2.99])
+  expect not layout.accepts([1.51, 1.45, 1.35, 0.00])
+  expect not layout.accepts([1.50, 1.46, 1.35, 0.00])
+  expect not layout.accepts([1.50, 1.39, 1.35, 0.00])
+  expect not layout.accepts([1.50, 1.45, 1.34, 0.00])
+}
+
+test "a page needs its own name and its own place on the sheet" {
+  var layout = photo_over_text()
+  expect layout.add(page_at("ad", 2, 0, 1.40, [10])) fails :off_sheet
+  expect layout.add(page_at("ad", 0, 3, 1.40, [10, 10])) fails :off_sheet
+  expect layout.add(page_at("ad", 0, 1, 1.40, [10, 10])) fails :overlap
+  expect layout.add(page_at("ad", 1, 0, 1.40, [10, 10])) fails :overlap
+  expect layout.add(page_at("text", 0, 2, 1.40, [10, 10])) fails :duplicate
+
+  layout.add(page_at("ad", 0, 2, 1.40, [10, 10]))
+  expect layout.pages.size == 3
+}
