@@ -70,5 +70,33 @@ pub fn Blade.set(edit self, key: Size, opening: Opening) {
   @keys = dragged
 }
 
+// Moves the keys from `first` through `last` by the same number of steps, if the blade allows it.
+pub fn Blade.shift(edit self, first: Size, last: Size, steps: Int) -> Bool {
+  require first <= last < @keys.size and -fully_open <= steps <= fully_open
+  claim has_same_locks(old @keys, @keys)
+  claim result or self == old self
+
+  can_move =
+    @keys[first..=last].all(key => { not key.is_locked and 0 <= key.opening + steps <= fully_open })
+  if not can_move { return false }
+  if first > 0 and (@keys[first].opening + steps - @keys[first - 1].opening).abs() > @bend {
+    return false
+  }
+
+  if @keys.get(last + 1) is some(next)
+      and (@keys[last].opening + steps - next.opening).abs() > @bend {
+    return false
+  }
+
+  for i in first..last + 1 { @keys[i].opening += steps }
+
+  true
+}
+
+// Returns how much more the blade can bend between this key and the one before it.
+pub fn Blade.slack_before(self, key: Size) -> Int {
+  @bend - (@keys[key].opening - @keys[key - 1].opening).abs()
+}
+
 // Returns the opening nearest to `from` that's within `slack` of `to`.
 fn drag(from: Opening, to: Opening, slack: Size) -> Opening { from.clamp(to - slack, to + slack) }

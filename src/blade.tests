@@ -25,6 +25,19 @@ test "a key can't be set so far that it would drag a locked one" {
   expect blade.openings() == [101, 301, 501]
 }
 
+test "a run of keys moves together, unless a lock, a stop or the bend is in the way" {
+  var blade = blade_with([100, 300, 300, 200], 200)
+  expect not blade.shift(1, 2, 1)
+  expect not blade.shift(0, 2, 101)
+  expect not blade.shift(0, 3, -101)
+  expect not blade.shift(0, 3, 701)
+  expect blade.shift(0, 2, 100)
+
+  blade.set_lock(1, true)
+  expect not blade.shift(0, 2, -1)
+  expect blade.openings() == [200, 400, 400, 200]
+}
+
 test "a key past the end of the blade is refused" {
   var blade = Blade(3, 200)
   expect blade.set(3, 0) fails :no_such_key

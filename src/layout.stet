@@ -35,6 +35,18 @@ pub fn Layout.coverage(self) -> List<F64> {
   )
 }
 
+// The densities that suit all the pages in a strip. If none do, `lightest` is above `darkest`.
+pub data Window { lightest: Density, darkest: Density }
+
+// Returns none if the strip is blank.
+pub fn Layout.window(self, strip: Size) -> Window? {
+  inked = @pages.filter(page => page.has_ink_in(strip))
+  Window {
+    lightest: try inked.map(page => page.lightest()).max(),
+    darkest: try inked.map(page => page.darkest()).min(),
+  }
+}
+
 // Wherever a page has ink, the sheet's density is no further from its target than its tolerance.
 pub spec fn is_within_tolerance(pages: [Page], densities: [Density]) -> Bool {
   every page in pages {

@@ -11,6 +11,13 @@ test "a strip's coverage comes from all the pages that lie in it" {
   expect photo_over_text().coverage() == [0.4, 0.4, 0.05, 0.0]
 }
 
+test "a strip's window is what all the pages with ink in it accept" {
+  layout = photo_over_text()
+  expect layout.window(0) == Window { lightest: 1.40, darkest: 1.50 }
+  expect layout.window(1) == Window { lightest: 1.40, darkest: 1.45 }
+  expect layout.window(3) is none
+}
+
 test "a sheet is good only if every page is within tolerance wherever it has ink" {
   layout = photo_over_text()
   expect layout.accepts([1.50, 1.45, 1.35, 0.00])
