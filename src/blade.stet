@@ -33,6 +33,8 @@ pub fn Blade.new(key_count: KeyCount, bend: Bend) -> Blade {
   Blade { keys: List.filled(key_count, Key {}), bend }
 }
 
+pub fn Blade.key_count(self) -> KeyCount { @keys.size }
+
 pub fn Blade.openings(self) -> List<Opening> { @keys.map(key => key.opening) }
 
 pub fn Blade.set_lock(edit self, key: Size, is_locked: Bool) {

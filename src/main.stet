@@ -8,6 +8,7 @@ import shared_state
 import tasks
 import server/listener
 import ./blade { Bend, Blade, KeyCount }
+import ./press { Press }
 import ./talk { Shared }
 
 data Options is cli.Cli {
@@ -19,7 +20,7 @@ data Options is cli.Cli {
 // The exit code is 2 for a bad option, and 1 for any other failure.
 fn main() {
   options = cli.read<Options>("press")
-  with Shared = shared_state.new(Blade(options.keys, options.bend)) {
+  with Shared = shared_state.new(Press(Blade(options.keys, options.bend))) {
     has_listened = listener.serve(
       options.listen.host,
       options.listen.port,

@@ -1,28 +1,61 @@
 // Parses a line into a request. README.md lists the commands.
 import ./blade { Opening }
+import ./ink { Density }
+import ./job { SheetCount }
+import ./layout { RowCount }
+import ./page { Name, Page, Percent, Target, Tolerance }
 import ./refusal { Refusal }
 
-pub type Request = keys | set(key: Size, opening: Opening) | set_lock(key: Size, is_locked: Bool)
+pub type Request =
+  | keys
+  | set(key: Size, opening: Opening)
+  | set_lock(key: Size, is_locked: Bool)
+  | job(name: Name, ordered: SheetCount, rows: RowCount)
+  | page(Page)
+  | preset
+  | cancel(job: Name)
+  | status
 
 pub fn parse(line: [u8]) -> Request {
   text = line.utf8() else fail Refusal.unknown
-  match text.words().list() {
+  words = text.words().list()
+  match words {
     ["KEYS"] => :keys
     ["SET", key, opening] => :set(parse_position(key), parse_opening(opening))
     ["LOCK", key] => :set_lock(parse_position(key), true)
     ["UNLOCK", key] => :set_lock(parse_position(key), false)
+    ["JOB", name, ordered, rows] => :job(parse_name(name), parse_sheets(ordered), parse_rows(rows))
+    ["PAGE", name, row, first_strip, target, tolerance, _, ..] => :page(Page {
+      name: parse_name(name),
+      row: parse_position(row),
+      first_strip: parse_position(first_strip),
+      target: parse_target(target),
+      tolerance: parse_tolerance(tolerance),
+      coverage: words[6..].map(word => parse_percent(word)),
+    })
+    ["PRESET"] => :preset
+    ["CANCEL", job] => :cancel(parse_name(job))
+    ["STATUS"] => :status
     [word, ..] if is_command(word) => fail Refusal.arguments
     else => fail Refusal.unknown
   }
 }
 
-fn is_command(word: Str) -> Bool { word is "KEYS" | "SET" | "LOCK" | "UNLOCK" }
+fn is_command(word: Str) -> Bool {
+  word is "KEYS" | "SET" | "LOCK" | "UNLOCK" | "JOB" | "PAGE" | "PRESET" | "CANCEL" | "STATUS"
+}
 
-fn parse_number(word: Str) -> Int { word.parse_digits(10) else fail Refusal.bad_value }
+fn valid<T>(take value: T?) -> T { value else fail Refusal.bad_value }
+
+fn parse_number(word: Str) -> Int { valid(word.parse_digits(10)) }
 
 // Clients count from 1, and the code counts from 0.
-fn parse_position(word: Str) -> Size { Size.of(parse_number(word) - 1) else fail Refusal.bad_value }
+fn parse_position(word: Str) -> Size { valid(Size.of(parse_number(word) - 1)) }
 
-fn parse_opening(word: Str) -> Opening {
-  Opening.of(parse_number(word)) else fail Refusal.bad_value
-}
+fn parse_opening(word: Str) -> Opening { valid(Opening.of(parse_number(word))) }
+fn parse_sheets(word: Str) -> SheetCount { valid(SheetCount.of(parse_number(word))) }
+fn parse_rows(word: Str) -> RowCount { valid(RowCount.of(parse_number(word))) }
+fn parse_percent(word: Str) -> Percent { valid(Percent.of(parse_number(word))) }
+fn parse_name(word: Str) -> Name { valid(Name.of(word)) }
+fn parse_target(word: Str) -> Target { valid(Target.of(valid(Density.read(word)))) }
+fn parse_tolerance(word: Str) -> Tolerance { valid(Tolerance.of(valid(Density.read(word)))) }

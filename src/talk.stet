@@ -2,27 +2,34 @@
 import net
 import shared_state { SharedState }
 import server/listener
-import ./blade { Blade }
+import ./job { Job }
+import ./layout { Layout }
+import ./press { Press }
 import ./protocol { Request }
+import ./refusal { Refusal }
 import ./reports
 
 const max_line_size = 1024
 
 // All connections work the same press. A change that's refused leaves it as it was.
-pub shared port Shared = SharedState<Blade>
+pub shared port Shared = SharedState<Press>
 
 pub const options: listener.Options = listener.Options {
   idle_timeout: 10m,
   request_read_timeout: 30s,
   shutdown_timeout: 4s,
   files_per_connection: 0,
+  memory_per_connection: 1 << 20,  // A draft can have a thousand pages.
 }
 
 pub fn handle_connection(edit connection: listener.Connection) {
+  var draft: Job? = none  // The job that this client is describing, until it sends PRESET.
   loop {
     connection.mark_idle()  // A shutdown doesn't wait for a connection that is between requests.
     line = connection.read_line(max_line_size)
-    reply = respond(protocol.parse(line)) catch refusal {
+    reply = respond(protocol.parse(line), edit draft) catch refusal {
+      // A client may have sent PRESET already, and that mustn't print a job with a page missing.
+      if refusal is not :busy { draft = none }
       message = "ERR {refusal.name} {refusal.explanation}"
 
       // The client may be speaking another protocol, so its later lines mustn't run as commands.
@@ -34,18 +41,33 @@ pub fn handle_connection(edit connection: listener.Connection) {
   }
 }
 
-fn respond(request: Request) -> Text {
-  match request {
-    :keys => shared_state.read(Shared, blade => reports.keys(blade))
-    :set(key, opening) => {
-      shared_state.change(Shared, (blade, _) => blade.set(key, opening))
-      "OK"
+fn respond(take request: Request, edit draft: Job?) -> Text {
+  match take request {
+    :keys => return shared_state.read(Shared, press => reports.keys(press.blade))
+    :status => return shared_state.read(Shared, press => reports.status(press))
+    :set(key, opening) => shared_state.change(Shared, (press, _) => press.set_key(key, opening))
+    :set_lock(key, is_locked) =>
+      shared_state.change(Shared, (press, _) => press.set_lock(key, is_locked))
+    :job(name, ordered, rows) => {
+      strip_count = shared_state.read(Shared, press => press.blade.key_count())
+      draft = Job(name, ordered, Layout(strip_count, rows))
     }
-    :set_lock(key, is_locked) => {
-      shared_state.change(Shared, (blade, _) => blade.set_lock(key, is_locked))
-      "OK"
+    :page(page) => {
+      edit job = draft else fail Refusal.no_draft
+      job.add_page(page)
+    }
+    :preset => {
+      job = draft else fail Refusal.no_draft
+      shared_state.change(Shared, (press, _) => press.preset(job))
+      draft = none
+    }
+    :cancel(name) => {
+      job = shared_state.change(Shared, (press, _) => press.cancel(name))
+      return "OK canceled {reports.counts(job)}"
     }
   }
+
+  "OK"
 }
 
 pub fn send_goodbye(socket: net.Conn, reason: listener.EndReason) {
