@@ -38,6 +38,13 @@ pub fn Layout.coverage(self) -> List<F64> {
 // The densities that suit all the pages in a strip. If none do, `lightest` is above `darkest`.
 pub data Window { lightest: Density, darkest: Density }
 
+pub type Verdict = ok | light | dark | clash
+
+pub fn Window.judge(self, density: Density) -> Verdict {
+  if @lightest > @darkest { return :clash }
+  if density < @lightest { :light } else if density > @darkest { :dark } else { :ok }
+}
+
 // Returns none if the strip is blank.
 pub fn Layout.window(self, strip: Size) -> Window? {
   inked = @pages.filter(page => page.has_ink_in(strip))

@@ -1,4 +1,4 @@
-// press --listen HOST:PORT [--keys N] [--bend N]
+// press --listen HOST:PORT [--keys N] [--bend N] [--wear PERCENT] [--seed N]
 //
 // A simulated offset press, which clients work over TCP. README.md describes the protocol.
 
@@ -9,18 +9,23 @@ import tasks
 import server/listener
 import ./blade { Bend, Blade, KeyCount }
 import ./press { Press }
+import ./rollers { Rollers, Wear }
 import ./talk { Shared }
 
 data Options is cli.Cli {
   listen: net.Address,  // where clients connect
   keys: KeyCount = 24,  // how many ink keys there are, each with its own strip of the sheet
   bend: Bend = 200,     // how far neighboring keys may differ, where 1000 is fully open
+  wear: Wear = 10,      // how far, in percent, a key may feed more or less ink than it should
+  seed: Int = 1,        // picks how each key is worn
 }
 
 // The exit code is 2 for a bad option, and 1 for any other failure.
 fn main() {
   options = cli.read<Options>("press")
-  with Shared = shared_state.new(Press(Blade(options.keys, options.bend))) {
+  blade = Blade(options.keys, options.bend)
+  rollers = Rollers(options.keys, options.wear, options.seed)
+  with Shared = shared_state.new(Press(blade, rollers)) {
     has_listened = listener.serve(
       options.listen.host,
       options.listen.port,

@@ -5,13 +5,22 @@ import server/scenarios { checkpoint, send_sigterm, write_bytes }
 with scenarios
 
 // Starts a press with four keys, and runs `scenario` against it.
-fn with_server(scenario: fn()) {
-  scenarios.run(main, settings: ["--listen", "127.0.0.1:8090", "--keys", "4"], scenario)
+fn with_worn_server(wear: Str, scenario: fn()) {
+  settings = ["--listen", "127.0.0.1:8090", "--keys", "4", "--wear", wear]
+  scenarios.run(main, settings: settings, scenario)
 }
+
+fn with_server(scenario: fn()) { with_worn_server("0", scenario) }
 
 // Sends a request on the named connection, which stays open, and returns the reply.
 fn send(connection: Str, request: Str) -> Text {
   write_bytes(connection, "{request}\n", 10s).bytes().utf8_lossy().trim_end()
+}
+
+// Returns the number after the last `name=` in a reply.
+fn number_in(reply: Str, name: Str) -> Int {
+  values = reply.words().filter_map(word => word.strip_prefix("{name}="))
+  values.last()?.to_int() else panic("there's no {name} in {reply}")
 }
 
 // Puts a job on the press, with a photograph above some text.
@@ -128,6 +137,40 @@ test "when two clients preset at once, only one gets the press" {
     winner = if replies[0] == "OK" { "a" } else { "b" }
     expect replies.count(reply => reply.starts_with("ERR busy ")) == 1
     expect send("c", "STATUS").starts_with("OK open job={winner} ")
+  })
+}
+
+test "sheets are wasted until the ink arrives, and then the order is filled" {
+  with_server(() => {
+    preset_june("a", 500)
+    expect send("a", "STRIPS june").contains(" density=- unprinted ")
+    expect send("a", "RUN june 20") == "OK paused printed=20 job=june ordered=500 good=0 wasted=20"
+    expect send("a", "STRIPS june") == """
+      strip 1 opening=314 coverage=50.0 density=1.18 light min=1.35 max=1.45 pages=photo,text
+      strip 2 opening=296 coverage=45.0 density=1.14 light min=1.35 max=1.45 pages=photo,text
+      strip 3 opening=201 coverage=20.0 density=1.01 light min=1.35 max=1.45 pages=photo,text
+      strip 4 opening=163 coverage=10.0 density=0.91 light min=1.35 max=1.45 pages=photo,text
+      OK sheet=20
+      """
+
+    expect send("a", "RUN june 9999")
+      == "OK filled printed=521 job=june ordered=500 good=500 wasted=41"
+    expect send("a", "STRIPS june").contains(" density=1.40 ok ")
+    expect send("a", "RUN june 1") == "OK filled printed=0 job=june ordered=500 good=500 wasted=41"
+    expect send("a", "RUN july 1").starts_with("ERR no_such_job ")
+
+    // The next job needs no CANCEL, and finds the rollers already inked.
+    preset_june("a", 7)
+    expect send("a", "RUN june 99") == "OK filled printed=7 job=june ordered=7 good=7 wasted=0"
+  })
+}
+
+test "clients that run a job at once print no more than its order between them" {
+  with_server(() => {
+    preset_june("a", 3000)
+    replies = simulate(only: [], () => tasks.map_index(3, i => send("client-{i}", "RUN june 2000")))
+    expect replies.sum(reply => number_in(reply, "printed")) == 3041
+    expect send("a", "STATUS") == "OK filled job=june ordered=3000 good=3000 wasted=41"
   })
 }
 

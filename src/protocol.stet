@@ -14,7 +14,9 @@ pub type Request =
   | page(Page)
   | preset
   | cancel(job: Name)
+  | run(job: Name, sheets: SheetCount)
   | status
+  | strips(job: Name)
 
 pub fn parse(line: [u8]) -> Request {
   text = line.utf8() else fail Refusal.unknown
@@ -35,14 +37,17 @@ pub fn parse(line: [u8]) -> Request {
     })
     ["PRESET"] => :preset
     ["CANCEL", job] => :cancel(parse_name(job))
+    ["RUN", job, sheets] => :run(parse_name(job), parse_sheets(sheets))
     ["STATUS"] => :status
+    ["STRIPS", job] => :strips(parse_name(job))
     [word, ..] if is_command(word) => fail Refusal.arguments
     else => fail Refusal.unknown
   }
 }
 
 fn is_command(word: Str) -> Bool {
-  word is "KEYS" | "SET" | "LOCK" | "UNLOCK" | "JOB" | "PAGE" | "PRESET" | "CANCEL" | "STATUS"
+  word is "KEYS" | "SET" | "LOCK" | "UNLOCK" | "JOB" | "PAGE" | "PRESET" | "CANCEL" | "RUN"
+    | "STATUS" | "STRIPS"
 }
 
 fn valid<T>(take value: T?) -> T { value else fail Refusal.bad_value }

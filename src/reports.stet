@@ -1,6 +1,7 @@
 // Words the replies. Clients count keys and strips from 1, and the code counts them from 0.
 import ./blade { Blade }
 import ./job { Job }
+import ./page { Name }
 import ./press { Press }
 
 pub fn keys(blade: Blade) -> Text {
@@ -19,4 +20,25 @@ pub fn status(press: Press) -> Text {
 
 pub fn counts(job: Job) -> Text {
   "job={job.name} ordered={job.ordered} good={job.good} wasted={job.wasted}"
+}
+
+// Reports the color of the last sheet, strip by strip.
+pub fn strips(press: Press, name: Name) -> Text {
+  layout = press.job_named(name).layout
+  var reply = ""
+  for strip, coverage in layout.coverage() {
+    density = press.last_sheet.map(sheet => sheet.densities[strip])
+    reply.add("strip {strip + 1} opening={press.blade.keys[strip].opening}")
+    reply.add(" coverage={(100.0 * coverage).to_fixed(1)}")
+    reply.add(" density={density.map(each => "{each}") else "-"}")
+    if layout.window(strip) is some(window) {
+      pages = layout.pages.filter(page => page.has_ink_in(strip)).map(page => Text(page.name))
+      verdict = density.map(each => window.judge(each).name) else "unprinted"
+      reply.add(" {verdict} min={window.lightest} max={window.darkest} pages={pages.join(",")}\n")
+    } else {
+      reply.add(" blank\n")
+    }
+  }
+
+  reply + "OK sheet={press.printed()}"
 }

@@ -1,15 +1,18 @@
 // Handles one connection: it reads each line, carries it out, and sends the reply.
 import net
 import shared_state { SharedState }
+import tasks
 import server/listener
-import ./job { Job }
+import ./job { Job, SheetCount }
 import ./layout { Layout }
+import ./page { Name }
 import ./press { Press }
 import ./protocol { Request }
 import ./refusal { Refusal }
 import ./reports
 
 const max_line_size = 1024
+const sheets_per_batch = 500  // Other clients get a turn between the batches of a RUN.
 
 // All connections work the same press. A change that's refused leaves it as it was.
 pub shared port Shared = SharedState<Press>
@@ -27,7 +30,7 @@ pub fn handle_connection(edit connection: listener.Connection) {
   loop {
     connection.mark_idle()  // A shutdown doesn't wait for a connection that is between requests.
     line = connection.read_line(max_line_size)
-    reply = respond(protocol.parse(line), edit draft) catch refusal {
+    reply = respond(edit connection, edit draft, protocol.parse(line)) catch Refusal(refusal) {
       // A client may have sent PRESET already, and that mustn't print a job with a page missing.
       if refusal is not :busy { draft = none }
       message = "ERR {refusal.name} {refusal.explanation}"
@@ -41,10 +44,12 @@ pub fn handle_connection(edit connection: listener.Connection) {
   }
 }
 
-fn respond(take request: Request, edit draft: Job?) -> Text {
+fn respond(edit connection: listener.Connection, edit draft: Job?, take request: Request) -> Text {
   match take request {
     :keys => return shared_state.read(Shared, press => reports.keys(press.blade))
     :status => return shared_state.read(Shared, press => reports.status(press))
+    :strips(name) => return shared_state.read(Shared, press => reports.strips(press, name))
+    :run(name, sheets) => return run(edit connection, name, sheets)
     :set(key, opening) => shared_state.change(Shared, (press, _) => press.set_key(key, opening))
     :set_lock(key, is_locked) =>
       shared_state.change(Shared, (press, _) => press.set_lock(key, is_locked))
@@ -68,6 +73,32 @@ fn respond(take request: Request, edit draft: Job?) -> Text {
   }
 
   "OK"
+}
+
+// Prints up to that many sheets, and says why the press stopped.
+fn run(edit connection: listener.Connection, name: Name, sheets: SheetCount) -> Text {
+  job_number = shared_state.read(Shared, press => {
+    _ = press.job_named(name)
+    press.job_number
+  })
+
+  connection.flush()
+  var left: Int = sheets
+  loop {
+    (printed, event, counts) = shared_state.change(Shared, (press, _) => {
+      // Another client may have canceled the job, and even put on a new one with the same name.
+      if press.job is none or press.job_number != job_number { fail Refusal.no_such_job }
+      before = press.printed()
+      event = press.print(min(left, sheets_per_batch))
+      (press.printed() - before, event, reports.counts(press.job_named(name)))
+    })
+
+    left -= printed
+    outcome = "printed={sheets - left} {counts}"
+    if event is some(:filled) { return "OK filled {outcome}" }
+    if left == 0 or listener.is_draining() { return "OK paused {outcome}" }
+    _ = tasks.yield_now()
+  }
 }
 
 pub fn send_goodbye(socket: net.Conn, reason: listener.EndReason) {
