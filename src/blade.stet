@@ -28,6 +28,10 @@ pub spec fn has_same_locks(before: [Key], after: [Key]) -> Bool {
     and every i in 0..before.size { after[i].is_locked == before[i].is_locked }
 }
 
+pub spec fn has_moved(before: [Key], after: [Key]) -> Bool {
+  after.size != before.size or any i in 0..before.size { after[i].opening != before[i].opening }
+}
+
 // Every key starts shut and unlocked.
 pub fn Blade.new(key_count: KeyCount, bend: Bend) -> Blade {
   Blade { keys: List.filled(key_count, Key {}), bend }
@@ -36,6 +40,17 @@ pub fn Blade.new(key_count: KeyCount, bend: Bend) -> Blade {
 pub fn Blade.key_count(self) -> KeyCount { @keys.size }
 
 pub fn Blade.openings(self) -> List<Opening> { @keys.map(key => key.opening) }
+
+pub fn Blade.keys_moved_since(self, earlier: Blade) -> Size {
+  require earlier.keys.size == @keys.size
+
+  var count: Size = 0
+  for i, key in @keys {
+    if key.opening != earlier.keys[i].opening { count += 1 }
+  }
+
+  count
+}
 
 pub fn Blade.set_lock(edit self, key: Size, is_locked: Bool) {
   claim succeeds == (key < old @keys.size)

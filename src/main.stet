@@ -1,4 +1,4 @@
-// press --listen HOST:PORT [--keys N] [--bend N] [--wear PERCENT] [--seed N]
+// press --listen HOST:PORT [--keys N] [--bend N] [--wear PERCENT] [--seed N] [--delay SHEETS]
 //
 // A simulated offset press, which clients work over TCP. README.md describes the protocol.
 
@@ -10,6 +10,7 @@ import server/listener
 import ./blade { Bend, Blade, KeyCount }
 import ./press { Press }
 import ./rollers { Rollers, Wear }
+import ./sampler { Delay }
 import ./talk { Shared }
 
 data Options is cli.Cli {
@@ -18,6 +19,7 @@ data Options is cli.Cli {
   bend: Bend = 200,     // how far neighboring keys may differ, where 1000 is fully open
   wear: Wear = 10,      // how far, in percent, a key may feed more or less ink than it should
   seed: Int = 1,        // picks how each key is worn
+  delay: Delay = 30,    // how many more sheets are printed while a sample is being measured
 }
 
 // The exit code is 2 for a bad option, and 1 for any other failure.
@@ -25,7 +27,7 @@ fn main() {
   options = cli.read<Options>("press")
   blade = Blade(options.keys, options.bend)
   rollers = Rollers(options.keys, options.wear, options.seed)
-  with Shared = shared_state.new(Press(blade, rollers)) {
+  with Shared = shared_state.new(Press(blade, rollers, options.delay)) {
     has_listened = listener.serve(
       options.listen.host,
       options.listen.port,

@@ -174,6 +174,29 @@ test "clients that run a job at once print no more than its order between them" 
   })
 }
 
+test "worn keys are corrected from a late sample" {
+  with_worn_server("25", () => {
+    preset_june("a", 500)
+    expect send("a", "RUN june 9999") == """
+      corrected sheet=181 sample=151 keys=4
+      OK filled printed=692 job=june ordered=500 good=500 wasted=192
+      """
+  })
+}
+
+test "a key that's set by hand makes the press wait for a new sample" {
+  with_server(() => {
+    preset_june("a", 5000)
+    expect send("a", "RUN june 200").starts_with("OK paused ")
+    expect send("b", "SET 1 400") == "OK"
+
+    // The sample from sheet 351 shows that mistake, but a second one is made while it's measured.
+    expect send("a", "RUN june 180").starts_with("OK paused ")
+    expect send("b", "SET 4 100") == "OK"
+    expect send("a", "RUN june 9999").starts_with("corrected sheet=561 sample=531 ")
+  })
+}
+
 test "a line that isn't a command closes the connection, but a wrong argument doesn't" {
   with_server(() => {
     expect send("a", "KEYS 1").starts_with("ERR arguments ")

@@ -1,21 +1,20 @@
-// The press as a whole: its keys, its rollers, and the job that's on it.
-import ./blade { Blade, keeps_locked_keys, Opening }
-import ./ink { Density }
+// The press as a whole: its keys, its rollers, the job that's on it, and the loop that corrects it.
+import ./blade { Blade, has_moved, has_same_locks, keeps_locked_keys, Opening }
+import ./ink
 import ./job { Job }
 import ./layout { is_within_tolerance }
 import ./page { Name }
 import ./planner
 import ./refusal { Refusal }
-import ./rollers { Rollers }
-
-// A job's sheets are numbered from 1. There's a density for each strip.
-pub data Sheet { number: Size, densities: List<Density> }
+import ./rollers { Rollers, settle_sheets }
+import ./sampler { Delay, Sampler, Sheet }
 
 pub type Press {
   pub readonly blade: Blade,
   pub readonly job: Job? = none,
   pub readonly job_number: Size = 0,  // This tells apart two jobs that have the same name.
   pub readonly last_sheet: Sheet? = none,
+  pub readonly sampler: Sampler,
   rollers: Rollers,
   coverage: List<F64> = [],  // The job's coverage, which every sheet needs.
 }
@@ -23,12 +22,20 @@ pub type Press {
   claim every method { keeps_locked_keys(old @blade.keys, @blade.keys) }
 
   // Nothing but `set_lock` unlocks a key.
-  claim every method except [set_lock] { blade.has_same_locks(old @blade.keys, @blade.keys) }
+  claim every method except [set_lock] { has_same_locks(old @blade.keys, @blade.keys) }
 
-pub fn Press.new(take blade: Blade, take rollers: Rollers) -> Press {
+  // Whenever a key moves, the wait for a usable sample begins again. Only a new job shortens it.
+  claim every method {
+    if has_moved(old @blade.keys, @blade.keys) { @sampler.changed_at == @printed() }
+  }
+  claim every method except [preset] {
+    @sampler.changed_at == old @sampler.changed_at or @sampler.changed_at == @printed()
+  }
+
+pub fn Press.new(take blade: Blade, take rollers: Rollers, delay: Delay) -> Press {
   require rollers.film.size == blade.keys.size
 
-  Press { blade, rollers }
+  Press { blade, sampler: Sampler(delay), rollers }
 }
 
 // Returns how many of the job's sheets have been printed, good or not.
@@ -36,7 +43,11 @@ pub fn Press.printed(self) -> Size { @last_sheet?.number else 0 }
 
 // ## Keys
 
-pub fn Press.set_key(edit self, key: Size, opening: Opening) { @blade.set(key, opening) }
+pub fn Press.set_key(edit self, key: Size, opening: Opening) {
+  before = copy @blade.keys
+  @blade.set(key, opening)
+  if @blade.keys != before { @sampler.note_change(@printed()) }
+}
 
 pub fn Press.set_lock(edit self, key: Size, is_locked: Bool) { @blade.set_lock(key, is_locked) }
 
@@ -50,6 +61,10 @@ pub fn Press.job_named(self, name: Name) -> read Job {
 
 // Puts a job's plates on the press, and presets the keys from its layout.
 pub fn Press.preset(edit self, take job: Job) {
+  claim if succeeds {
+    @sampler.changed_at == 0 and @sampler.in_hand is none and @printed() == 0
+  }
+
   if job.layout.pages.is_empty() { fail Refusal.no_pages }
   if @job is some(current) and not current.is_filled() { fail Refusal.busy }
 
@@ -58,6 +73,7 @@ pub fn Press.preset(edit self, take job: Job) {
   @job = job
   @job_number += 1
   @last_sheet = none
+  @sampler = Sampler(@sampler.delay)
 }
 
 // Takes a job off the press, and returns it with its final counts.
@@ -69,22 +85,30 @@ pub fn Press.cancel(edit self, name: Name) -> Job {
 
 // ## Printing
 
-// Why the press has stopped by itself.
-pub type Event = filled
+pub type Event = corrected(sample: Size, keys_moved: Size) | filled
 
 // Prints up to `limit` sheets of the job, but stops at the first event.
 pub fn Press.print(edit self, limit: Size) -> Event? {
-  for _ in 0..limit {
-    if @is_filled() { break }
-    @print_sheet()
+  // The keys only move for a sample that was printed after the last change took effect.
+  claim if has_moved(old @blade.keys, @blade.keys) {
+    result is some(:corrected(sample, _)) and sample > old @sampler.changed_at + settle_sheets
   }
 
-  if @is_filled() { :filled } else { none }
+  if @is_filled() { return :filled }
+  for _ in 0..limit {
+    invariant @blade == old @blade and @sampler.changed_at == old @sampler.changed_at
+
+    sheet = @print_sheet()
+    if @is_filled() { return :filled }
+    if @sampler.observe(sheet) is some(sample) and @correct(sample) is some(event) { return event }
+  }
+
+  none
 }
 
 fn Press.is_filled(self) -> Bool { @job is some(job) and job.is_filled() }
 
-fn Press.print_sheet(edit self) {
+fn Press.print_sheet(edit self) -> Sheet {
   // The sheet that's counted is the one that was printed.
   claim old @job is some(before)
     and @job is some(after)
@@ -100,4 +124,22 @@ fn Press.print_sheet(edit self) {
   edit job = @job else panic("there's a job to print")
   job.count(sheet.densities)
   @last_sheet = sheet
+  sheet
+}
+
+// Moves the keys to make up for what a sample shows. They're left alone while the color is good.
+fn Press.correct(edit self, sample: Sheet) -> Event? {
+  proved require sample.number > @sampler.changed_at + settle_sheets
+
+  job = @job else panic("there's a job to correct")
+  if job.layout.accepts(sample.densities) { return none }
+
+  var planned = copy @blade
+  _ = planner.adjust(edit planned, job.layout, sample.film())
+  keys_moved = planned.keys_moved_since(@blade)
+  if keys_moved == 0 { return none }
+
+  @blade = planned
+  @sampler.note_change(@printed())
+  :corrected(sample.number, keys_moved)
 }

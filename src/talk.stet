@@ -6,7 +6,7 @@ import server/listener
 import ./job { Job, SheetCount }
 import ./layout { Layout }
 import ./page { Name }
-import ./press { Press }
+import ./press { Event, Press }
 import ./protocol { Request }
 import ./refusal { Refusal }
 import ./reports
@@ -75,30 +75,42 @@ fn respond(edit connection: listener.Connection, edit draft: Job?, take request:
   "OK"
 }
 
-// Prints up to that many sheets, and says why the press stopped.
+// Prints up to that many sheets, and sends a line for each correction as it's made. Returns the
+// line that says why the press stopped.
 fn run(edit connection: listener.Connection, name: Name, sheets: SheetCount) -> Text {
   job_number = shared_state.read(Shared, press => {
     _ = press.job_named(name)
     press.job_number
   })
 
-  connection.flush()
   var left: Int = sheets
   loop {
-    (printed, event, counts) = shared_state.change(Shared, (press, _) => {
-      // Another client may have canceled the job, and even put on a new one with the same name.
-      if press.job is none or press.job_number != job_number { fail Refusal.no_such_job }
-      before = press.printed()
-      event = press.print(min(left, sheets_per_batch))
-      (press.printed() - before, event, reports.counts(press.job_named(name)))
-    })
+    connection.flush()
+    batch = shared_state.change(Shared, (press, _) => print_batch(edit press, job_number, left))
+    left -= batch.printed
+    outcome = "printed={sheets - left} {batch.counts}"
+    match batch.event {
+      some(:filled) => return "OK filled {outcome}"
+      some(:corrected(sample, keys_moved)) =>
+        connection.send("corrected sheet={batch.last_sheet} sample={sample} keys={keys_moved}\n")
+      none => {}
+    }
 
-    left -= printed
-    outcome = "printed={sheets - left} {counts}"
-    if event is some(:filled) { return "OK filled {outcome}" }
     if left == 0 or listener.is_draining() { return "OK paused {outcome}" }
     _ = tasks.yield_now()
   }
+}
+
+data Batch { printed: Size, last_sheet: Size, event: Event?, counts: Text }
+
+fn print_batch(edit press: Press, job_number: Size, limit: Size) -> Batch {
+  // Another client may have canceled the job, and even put on a new one with the same name.
+  if press.job is none or press.job_number != job_number { fail Refusal.no_such_job }
+
+  before = press.printed()
+  event = press.print(min(limit, sheets_per_batch))
+  counts = reports.counts(press.job else panic("printing leaves the job on the press"))
+  Batch { printed: press.printed() - before, last_sheet: press.printed(), event, counts }
 }
 
 pub fn send_goodbye(socket: net.Conn, reason: listener.EndReason) {

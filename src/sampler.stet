@@ -1,0 +1,57 @@
+// Takes sample sheets to the densitometer, and decides which of them still describe the press.
+import ./ink { Density }
+import ./rollers { settle_sheets }
+
+// How many more sheets are printed while a sample is being measured.
+pub type Delay = Int where 1 <= it <= 100
+
+// A job's sheets are numbered from 1. There's a density for each strip.
+pub data Sheet { number: Size, densities: List<Density> }
+
+// Works back from the readings to the film that printed them.
+pub fn Sheet.film(self) -> List<F64> {
+  @densities.map(density => ink.film_for(ink.to_float(density)))
+}
+
+pub type Sampler {
+  pub readonly delay: Delay,
+  pub readonly changed_at: Size = 0,     // How many sheets were printed before the last change.
+  pub readonly in_hand: Sheet? = none,   // The sample that's being measured.
+  pub readonly measured: Sheet? = none,  // The latest sample whose result has come back.
+}
+  // A measured sample is kept only while no change has come after it, or too soon before it.
+  claim if @measured is some(sample) { sample.number > @changed_at + settle_sheets }
+
+// A new job's plates count as a change, before its first sheet.
+pub fn Sampler.new(delay: Delay) -> Sampler { Sampler { delay } }
+
+pub fn Sampler.note_change(edit self, printed: Size) {
+  @changed_at = printed
+  @measured = none
+}
+
+fn Sampler.has_settled_by(self, sheet: Sheet) -> Bool { sheet.number - @changed_at > settle_sheets }
+
+// Call this with each sheet as it's printed. Returns a sample whose result has just come back,
+// unless a change has overtaken it.
+pub fn Sampler.observe(edit self, sheet: Sheet) -> Sheet? {
+  claim @changed_at == old @changed_at
+  claim if result is some(sample) {
+    sample == old @in_hand
+      and sample.number > @changed_at + settle_sheets
+      and sample.number + @delay <= sheet.number
+  }
+
+  var arrived: Sheet? = none
+  if @in_hand is some(sample) and sheet.number - sample.number >= @delay {
+    if @has_settled_by(sample) {
+      arrived = sample
+      @measured = sample
+    }
+
+    @in_hand = none
+  }
+
+  if @in_hand is none and @has_settled_by(sheet) { @in_hand = sheet }
+  arrived
+}
