@@ -14,6 +14,8 @@ pub fn reading(film: F64) -> Density {
   Density.units(hundredths.round().to_int() else panic("a film's thickness is finite"))
 }
 
+pub fn readings(film: [F64]) -> List<Density> { film.map(each => reading(each)) }
+
 // Returns the film that has this density.
 pub fn film_for(density: F64) -> F64 {
   require density < max_density

@@ -197,6 +197,15 @@ test "a key that's set by hand makes the press wait for a new sample" {
   })
 }
 
+test "a job that can't be printed stalls, long before its RUN is over" {
+  with_server(() => {
+    expect send("a", "LOCK 2") == "OK"
+    preset_june("a", 500)
+    expect send("a", "RUN june 9999")
+      == "OK stalled printed=181 job=june ordered=500 good=0 wasted=181"
+  })
+}
+
 test "a line that isn't a command closes the connection, but a wrong argument doesn't" {
   with_server(() => {
     expect send("a", "KEYS 1").starts_with("ERR arguments ")

@@ -1,9 +1,7 @@
 import ./blade { Bend }
-import ./ink { Density }
+import ./ink { readings }
 import ./page { Page }
 import ./samples { layout_of, page_at, printable_layout }
-
-fn readings(film: [F64]) -> List<Density> { film.map(each => ink.reading(each)) }
 
 test "heavier coverage gets a wider opening, for the same color" {
   var blade = Blade(4, 200)

@@ -1,13 +1,17 @@
 // The press as a whole: its keys, its rollers, the job that's on it, and the loop that corrects it.
 import ./blade { Blade, has_moved, has_same_locks, keeps_locked_keys, Opening }
-import ./ink
+import ./ink { Density }
 import ./job { Job }
-import ./layout { is_within_tolerance }
+import ./layout { is_within_tolerance, Layout }
 import ./page { Name }
 import ./planner
 import ./refusal { Refusal }
 import ./rollers { Rollers, settle_sheets }
 import ./sampler { Delay, Sampler, Sheet }
+
+// The press gives up after wasting this many sheets without a good sample. With the longest delay,
+// that's time for seven corrections.
+const max_fruitless_waste = 2_000
 
 pub type Press {
   pub readonly blade: Blade,
@@ -16,7 +20,8 @@ pub type Press {
   pub readonly last_sheet: Sheet? = none,
   pub readonly sampler: Sampler,
   rollers: Rollers,
-  coverage: List<F64> = [],  // The job's coverage, which every sheet needs.
+  coverage: List<F64> = [],                // The job's coverage, which every sheet needs.
+  pub readonly fruitless_waste: Size = 0,  // Sheets wasted since the last good sample or stall.
 }
   // A locked key never moves, whatever the press is doing.
   claim every method { keeps_locked_keys(old @blade.keys, @blade.keys) }
@@ -73,6 +78,7 @@ pub fn Press.preset(edit self, take job: Job) {
   @job = job
   @job_number += 1
   @last_sheet = none
+  @fruitless_waste = 0
   @sampler = Sampler(@sampler.delay)
 }
 
@@ -85,7 +91,10 @@ pub fn Press.cancel(edit self, name: Name) -> Job {
 
 // ## Printing
 
-pub type Event = corrected(sample: Size, keys_moved: Size) | filled
+pub type Event =
+  | corrected(sample: Size, keys_moved: Size)
+  | filled
+  | stalled  // The color is out of tolerance, and the press can do no better by itself.
 
 // Prints up to `limit` sheets of the job, but stops at the first event.
 pub fn Press.print(edit self, limit: Size) -> Event? {
@@ -94,16 +103,27 @@ pub fn Press.print(edit self, limit: Size) -> Event? {
     result is some(:corrected(sample, _)) and sample > old @sampler.changed_at + settle_sheets
   }
 
+  // Nothing is printed for an order that has been filled.
+  claim if old @is_filled() { result == :filled and @printed() == old @printed() }
+
   if @is_filled() { return :filled }
   for _ in 0..limit {
     invariant @blade == old @blade and @sampler.changed_at == old @sampler.changed_at
 
     sheet = @print_sheet()
     if @is_filled() { return :filled }
-    if @sampler.observe(sheet) is some(sample) and @correct(sample) is some(event) { return event }
+    sample = @sampler.observe(sheet)
+    if @fruitless_waste >= max_fruitless_waste { return @stall() }
+    if sample is some(usable) and @correct(usable) is some(event) { return event }
   }
 
   none
+}
+
+// The next RUN tries again.
+fn Press.stall(edit self) -> Event {
+  @fruitless_waste = 0
+  :stalled
 }
 
 fn Press.is_filled(self) -> Bool { @job is some(job) and job.is_filled() }
@@ -120,9 +140,11 @@ fn Press.print_sheet(edit self) -> Sheet {
     }
 
   @rollers.turn(@blade.openings(), @coverage)
-  sheet = Sheet { number: @printed() + 1, densities: @rollers.film.map(film => ink.reading(film)) }
+  sheet = Sheet { number: @printed() + 1, densities: ink.readings(@rollers.film) }
   edit job = @job else panic("there's a job to print")
+  wasted_before = job.wasted
   job.count(sheet.densities)
+  if job.wasted > wasted_before { @fruitless_waste += 1 }
   @last_sheet = sheet
   sheet
 }
@@ -132,14 +154,28 @@ fn Press.correct(edit self, sample: Sheet) -> Event? {
   proved require sample.number > @sampler.changed_at + settle_sheets
 
   job = @job else panic("there's a job to correct")
-  if job.layout.accepts(sample.densities) { return none }
+  if job.layout.accepts(sample.densities) {
+    @fruitless_waste = 0
+    return none
+  }
 
   var planned = copy @blade
-  _ = planner.adjust(edit planned, job.layout, sample.film())
-  keys_moved = planned.keys_moved_since(@blade)
-  if keys_moved == 0 { return none }
+  expected = ink.readings(planner.adjust(edit planned, job.layout, sample.film()))
+  if not is_worth_trying(job.layout, sample.densities, expected) { return @stall() }
 
+  keys_moved = planned.keys_moved_since(@blade)
   @blade = planned
   @sampler.note_change(@printed())
   :corrected(sample.number, keys_moved)
+}
+
+// A correction is worth its waste if it should make the sheet good, or would at least change some
+// page's color by more than the rounding of a reading.
+fn is_worth_trying(layout: Layout, measured: [Density], expected: [Density]) -> Bool {
+  if layout.accepts(expected) { return true }
+  for strip, density in measured {
+    if layout.window(strip) is not none and (expected[strip] - density).abs() > 0.01 { return true }
+  }
+
+  false
 }
