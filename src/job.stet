@@ -1,7 +1,7 @@
 // An order for copies of one sheet, and the count of what has been printed for it.
 import ./ink { Density }
 import ./layout { is_within_tolerance, Layout }
-import ./page { Name, Page }
+import ./page { Name, Page, Target, Tolerance }
 
 pub type SheetCount = Int where 1 <= it <= 10_000_000
 
@@ -22,6 +22,10 @@ pub fn Job.new(name: Name, ordered: SheetCount, take layout: Layout) -> Job {
 }
 
 pub fn Job.add_page(edit self, take page: Page) { @layout.add(page) }
+
+pub fn Job.retarget(edit self, page: Name, target: Target, tolerance: Tolerance) {
+  @layout.retarget(page, target, tolerance)
+}
 
 pub fn Job.is_filled(self) -> Bool { @good == @ordered }
 

@@ -1,7 +1,7 @@
 // The pages of one sheet, and what they ask of each strip.
 import ./blade { KeyCount }
 import ./ink { Density }
-import ./page { Page }
+import ./page { Name, Page, Target, Tolerance }
 import ./refusal { Refusal }
 
 pub type RowCount = Int where 1 <= it <= 16
@@ -25,6 +25,12 @@ pub fn Layout.add(edit self, take page: Page) {
   if @pages.any(other => other.name == page.name) { fail Refusal.duplicate }
   if @pages.any(other => other.overlaps(page)) { fail Refusal.overlap }
   @pages.push(page)
+}
+
+pub fn Layout.retarget(edit self, name: Name, target: Target, tolerance: Tolerance) {
+  edit page = @pages.first_where(page => page.name == name) else fail Refusal.no_such_page
+  page.target = target
+  page.tolerance = tolerance
 }
 
 // Returns the share of each strip that takes ink, from 0 to 1.

@@ -206,6 +206,33 @@ test "a job that can't be printed stalls, long before its RUN is over" {
   })
 }
 
+test "enriching a photograph darkens the text below it" {
+  with_server(() => {
+    preset_june("a", 5000)
+    expect send("a", "RUN june 200")
+      == "OK paused printed=200 job=june ordered=5000 good=159 wasted=41"
+    expect send("b", "TARGET june photo 1.50 0.04") == "affects text strips=1,2,3,4\nOK affected=1"
+
+    // The old color is now waste. The text accepts up to 1.48, so the press aims for 1.47.
+    expect send("a", "RUN june 20") == """
+      corrected sheet=211 sample=181 keys=4
+      OK paused printed=20 job=june ordered=5000 good=159 wasted=61
+      """
+    expect send("a", "RUN june 9999").starts_with("OK filled ")
+    lines = send("a", "STRIPS june").lines()
+    expect lines.count(line => line.contains(" density=1.47 ok min=1.46 max=1.48 ")) == 4
+  })
+}
+
+test "TARGET needs the names of the job and one of its pages" {
+  with_server(() => {
+    expect send("a", "TARGET june photo 1.5 0.05").starts_with("ERR no_such_job ")
+    preset_june("a", 5)
+    expect send("a", "TARGET july photo 1.5 0.05").starts_with("ERR no_such_job ")
+    expect send("a", "TARGET june cover 1.5 0.05").starts_with("ERR no_such_page ")
+  })
+}
+
 test "a line that isn't a command closes the connection, but a wrong argument doesn't" {
   with_server(() => {
     expect send("a", "KEYS 1").starts_with("ERR arguments ")

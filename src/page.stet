@@ -40,3 +40,17 @@ pub fn Page.accepts(self, density: Density) -> Bool { @lightest() <= density <= 
 pub fn Page.overlaps(self, other: Page) -> Bool {
   @row == other.row and @first_strip < other.end_strip() and other.first_strip < @end_strip()
 }
+
+// Returns the strips in which both pages have ink. They have to take the same color there.
+pub fn Page.strips_shared_with(self, other: Page) -> List<Size> {
+  claim every strip: Size {
+    result.has(strip) == (@has_ink_in(strip) and other.has_ink_in(strip))
+  }
+
+  var strips = List<Size>()
+  for strip in max(@first_strip, other.first_strip)..min(@end_strip(), other.end_strip()) {
+    if @has_ink_in(strip) and other.has_ink_in(strip) { strips.push(strip) }
+  }
+
+  strips
+}

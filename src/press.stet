@@ -3,7 +3,7 @@ import ./blade { Blade, has_moved, has_same_locks, keeps_locked_keys, Opening }
 import ./ink { Density }
 import ./job { Job }
 import ./layout { is_within_tolerance, Layout }
-import ./page { Name }
+import ./page { Name, Target, Tolerance }
 import ./planner
 import ./refusal { Refusal }
 import ./rollers { Rollers, settle_sheets }
@@ -80,6 +80,13 @@ pub fn Press.preset(edit self, take job: Job) {
   @last_sheet = none
   @fruitless_waste = 0
   @sampler = Sampler(@sampler.delay)
+}
+
+// No key moves until the next sample is judged by the new target.
+pub fn Press.retarget(edit self, name: Name, page: Name, target: Target, tolerance: Tolerance) {
+  edit job = @job else fail Refusal.no_such_job
+  if job.name != name { fail Refusal.no_such_job }
+  job.retarget(page, target, tolerance)
 }
 
 // Takes a job off the press, and returns it with its final counts.

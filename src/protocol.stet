@@ -15,6 +15,7 @@ pub type Request =
   | preset
   | cancel(job: Name)
   | run(job: Name, sheets: SheetCount)
+  | retarget(job: Name, page: Name, target: Target, tolerance: Tolerance)
   | status
   | strips(job: Name)
 
@@ -38,6 +39,8 @@ pub fn parse(line: [u8]) -> Request {
     ["PRESET"] => :preset
     ["CANCEL", job] => :cancel(parse_name(job))
     ["RUN", job, sheets] => :run(parse_name(job), parse_sheets(sheets))
+    ["TARGET", job, page, target, tolerance] =>
+      :retarget(parse_name(job), parse_name(page), parse_target(target), parse_tolerance(tolerance))
     ["STATUS"] => :status
     ["STRIPS", job] => :strips(parse_name(job))
     [word, ..] if is_command(word) => fail Refusal.arguments
@@ -47,7 +50,7 @@ pub fn parse(line: [u8]) -> Request {
 
 fn is_command(word: Str) -> Bool {
   word is "KEYS" | "SET" | "LOCK" | "UNLOCK" | "JOB" | "PAGE" | "PRESET" | "CANCEL" | "RUN"
-    | "STATUS" | "STRIPS"
+    | "TARGET" | "STATUS" | "STRIPS"
 }
 
 fn valid<T>(take value: T?) -> T { value else fail Refusal.bad_value }

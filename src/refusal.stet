@@ -12,4 +12,5 @@ pub table Refusal | explanation: Str {
   no_pages        | "the job has no pages"
   busy            | "the job on the press has to be finished or canceled first"
   no_such_job     | "that job isn't on the press"
+  no_such_page    | "the job has no page with that name"
 }

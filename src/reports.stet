@@ -1,6 +1,7 @@
 // Words the replies. Clients count keys and strips from 1, and the code counts them from 0.
 import ./blade { Blade }
 import ./job { Job }
+import ./layout { Layout }
 import ./page { Name }
 import ./press { Press }
 
@@ -42,3 +43,19 @@ pub fn strips(press: Press, name: Name) -> Text {
 
   reply + "OK sheet={press.printed()}"
 }
+
+// Lists the pages above and below this one, whose color changes along with it.
+pub fn pages_in_line(layout: Layout, name: Name) -> Text {
+  page = layout.pages.first_where(page => page.name == name) else panic("the page was just changed")
+  var reply = "", count = 0
+  for other in layout.pages {
+    shared = page.strips_shared_with(other)
+    if other.name == name or shared.is_empty() { continue }
+    reply.add("affects {other.name} strips={strip_list(shared)}\n")
+    count += 1
+  }
+
+  reply + "OK affected={count}"
+}
+
+fn strip_list(strips: [Size]) -> Text { strips.map(strip => "{strip + 1}").join(",") }

@@ -66,6 +66,10 @@ fn respond(edit connection: listener.Connection, edit draft: Job?, take request:
       shared_state.change(Shared, (press, _) => press.preset(job))
       draft = none
     }
+    :retarget(name, page, target, tolerance) => return shared_state.change(Shared, (press, _) => {
+      press.retarget(name, page, target, tolerance)
+      reports.pages_in_line(press.job_named(name).layout, page)
+    })
     :cancel(name) => {
       job = shared_state.change(Shared, (press, _) => press.cancel(name))
       return "OK canceled {reports.counts(job)}"
