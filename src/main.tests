@@ -224,6 +224,19 @@ test "enriching a photograph darkens the text below it" {
   })
 }
 
+test "a photograph that's enriched too far clashes with the text below it" {
+  with_server(() => {
+    preset_june("a", 500)
+    expect send("a", "CONFLICTS june") == "OK clashes=0"
+    _ = send("a", "TARGET june photo 1.60 0.05")
+    expect send("a", "CONFLICTS june") == "clash photo text strips=1,2,3,4\nOK clashes=1"
+
+    reply = send("a", "RUN june 9999")
+    expect reply.contains("\nOK stalled ") and number_in(reply, "good") == 0
+    expect send("a", "STRIPS june").contains(" clash min=1.55 max=1.48 pages=photo,text\n")
+  })
+}
+
 test "TARGET needs the names of the job and one of its pages" {
   with_server(() => {
     expect send("a", "TARGET june photo 1.5 0.05").starts_with("ERR no_such_job ")

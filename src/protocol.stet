@@ -18,6 +18,7 @@ pub type Request =
   | retarget(job: Name, page: Name, target: Target, tolerance: Tolerance)
   | status
   | strips(job: Name)
+  | conflicts(job: Name)
 
 pub fn parse(line: [u8]) -> Request {
   text = line.utf8() else fail Refusal.unknown
@@ -43,6 +44,7 @@ pub fn parse(line: [u8]) -> Request {
       :retarget(parse_name(job), parse_name(page), parse_target(target), parse_tolerance(tolerance))
     ["STATUS"] => :status
     ["STRIPS", job] => :strips(parse_name(job))
+    ["CONFLICTS", job] => :conflicts(parse_name(job))
     [word, ..] if is_command(word) => fail Refusal.arguments
     else => fail Refusal.unknown
   }
@@ -50,7 +52,7 @@ pub fn parse(line: [u8]) -> Request {
 
 fn is_command(word: Str) -> Bool {
   word is "KEYS" | "SET" | "LOCK" | "UNLOCK" | "JOB" | "PAGE" | "PRESET" | "CANCEL" | "RUN"
-    | "TARGET" | "STATUS" | "STRIPS"
+    | "TARGET" | "STATUS" | "STRIPS" | "CONFLICTS"
 }
 
 fn valid<T>(take value: T?) -> T { value else fail Refusal.bad_value }

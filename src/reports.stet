@@ -1,5 +1,6 @@
 // Words the replies. Clients count keys and strips from 1, and the code counts them from 0.
 import ./blade { Blade }
+import ./conflicts { clashes }
 import ./job { Job }
 import ./layout { Layout }
 import ./page { Name }
@@ -42,6 +43,18 @@ pub fn strips(press: Press, name: Name) -> Text {
   }
 
   reply + "OK sheet={press.printed()}"
+}
+
+pub fn conflict_list(press: Press, name: Name) -> Text {
+  layout = press.job_named(name).layout
+  found = clashes(layout)
+  var reply = ""
+  for clash in found {
+    (a, b) = (layout.pages[clash.first], layout.pages[clash.second])
+    reply.add("clash {a.name} {b.name} strips={strip_list(a.strips_shared_with(b))}\n")
+  }
+
+  reply + "OK clashes={found.size}"
 }
 
 // Lists the pages above and below this one, whose color changes along with it.

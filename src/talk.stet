@@ -49,6 +49,8 @@ fn respond(edit connection: listener.Connection, edit draft: Job?, take request:
     :keys => return shared_state.read(Shared, press => reports.keys(press.blade))
     :status => return shared_state.read(Shared, press => reports.status(press))
     :strips(name) => return shared_state.read(Shared, press => reports.strips(press, name))
+    :conflicts(name) =>
+      return shared_state.read(Shared, press => reports.conflict_list(press, name))
     :run(name, sheets) => return run(edit connection, name, sheets)
     :set(key, opening) => shared_state.change(Shared, (press, _) => press.set_key(key, opening))
     :set_lock(key, is_locked) =>
