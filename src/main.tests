@@ -227,13 +227,30 @@ test "enriching a photograph darkens the text below it" {
 test "a photograph that's enriched too far clashes with the text below it" {
   with_server(() => {
     preset_june("a", 500)
-    expect send("a", "CONFLICTS june") == "OK clashes=0"
+    expect send("a", "CONFLICTS june") == "OK clashes=0 misses=0 basis=layout"
     _ = send("a", "TARGET june photo 1.60 0.05")
-    expect send("a", "CONFLICTS june") == "clash photo text strips=1,2,3,4\nOK clashes=1"
+    expect send("a", "CONFLICTS june")
+      == "clash photo text strips=1,2,3,4\nOK clashes=1 misses=0 basis=layout"
 
     reply = send("a", "RUN june 9999")
     expect reply.contains("\nOK stalled ") and number_in(reply, "good") == 0
     expect send("a", "STRIPS june").contains(" clash min=1.55 max=1.48 pages=photo,text\n")
+  })
+}
+
+test "a solid beside light text is reported before any paper is wasted, and again by its sample" {
+  with_server(() => {
+    _ = send("a", "JOB june 500 1\nPAGE solid 1 1 1.60 0.05 100 100\nPAGE text 1 3 1.20 0.05 5 5")
+    expect send("a", "PRESET") == "OK"
+    expect send("a", "CONFLICTS june") == """
+      miss solid strip=1 density=1.43 light cause=blade
+      miss solid strip=2 density=1.14 light cause=blade against=text
+      miss text strip=3 density=1.26 dark cause=blade against=solid
+      OK clashes=0 misses=3 basis=layout
+      """
+
+    expect send("a", "RUN june 9999").starts_with("OK stalled printed=181 ")
+    expect send("a", "CONFLICTS june").ends_with("\nOK clashes=0 misses=3 basis=sample")
   })
 }
 

@@ -18,6 +18,10 @@ const rounding = 0.005
 const near_limit = 0.8
 const limit_weight = 400.0
 
+// Past the limit, the cost goes on in a straight line. If it kept curving, a strip that can't be
+// saved would drag good ones out of tolerance, and their pages would be blamed too.
+const slope_past_limit = 2.0 + 2.0 * limit_weight * (1.0 - near_limit)
+
 // The film that a strip should have, and how much thinner or thicker it may be.
 data Goal { aim: F64, room_below: F64, room_above: F64 }
 
@@ -33,8 +37,9 @@ fn strip_cost(goal: Goal?, film: F64) -> F64 {
   // A blank strip only has a slight wish to save ink.
   Goal { aim, room_below, room_above } = goal else return film * film
   error = if film < aim { (aim - film) / room_below } else { (film - aim) / room_above }
-  excess = max(error - near_limit, 0.0)
-  error * error + limit_weight * excess * excess
+  inside = min(error, 1.0)
+  excess = max(inside - near_limit, 0.0)
+  inside * inside + limit_weight * excess * excess + slope_past_limit * (error - inside)
 }
 
 type Search {

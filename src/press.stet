@@ -3,6 +3,7 @@ import ./blade { Blade, has_moved, has_same_locks, keeps_locked_keys, Opening }
 import ./ink { Density }
 import ./job { Job }
 import ./layout { is_within_tolerance, Layout }
+import ./misses { Forecast }
 import ./page { Name, Target, Tolerance }
 import ./planner
 import ./refusal { Refusal }
@@ -166,14 +167,18 @@ fn Press.correct(edit self, sample: Sheet) -> Event? {
     return none
   }
 
-  var planned = copy @blade
-  expected = ink.readings(planner.adjust(edit planned, job.layout, sample.film()))
-  if not is_worth_trying(job.layout, sample.densities, expected) { return @stall() }
+  plan = plan_correction(@blade, job.layout, sample)
+  if not is_worth_trying(job.layout, sample.densities, plan.densities) { return @stall() }
 
-  keys_moved = planned.keys_moved_since(@blade)
-  @blade = planned
+  keys_moved = plan.blade.keys_moved_since(@blade)
+  @blade = plan.blade
   @sampler.note_change(@printed())
   :corrected(sample.number, keys_moved)
+}
+
+fn plan_correction(take blade: Blade, layout: Layout, sample: Sheet) -> Forecast {
+  film = planner.adjust(edit blade, layout, sample.film())
+  Forecast { blade, densities: ink.readings(film) }
 }
 
 // A correction is worth its waste if it should make the sheet good, or would at least change some
@@ -185,4 +190,18 @@ fn is_worth_trying(layout: Layout, measured: [Density], expected: [Density]) -> 
   }
 
   false
+}
+
+// Says how well the press could print a job, without moving a key. It goes by the latest sample if
+// that's still current, and otherwise by the layout alone, which can't show wear.
+pub fn Press.forecast(self, name: Name) -> Forecast {
+  layout = @job_named(name).layout
+  if @sampler.measured is some(sample) {
+    if not layout.accepts(sample.densities) { return plan_correction(@blade, layout, sample) }
+    return Forecast { blade: @blade, densities: sample.densities }
+  }
+
+  var blade = copy @blade
+  film = planner.preset(edit blade, layout)
+  Forecast { blade, densities: ink.readings(film) }
 }

@@ -3,6 +3,7 @@ import ./blade { Blade }
 import ./conflicts { clashes }
 import ./job { Job }
 import ./layout { Layout }
+import ./misses
 import ./page { Name }
 import ./press { Press }
 
@@ -54,7 +55,17 @@ pub fn conflict_list(press: Press, name: Name) -> Text {
     reply.add("clash {a.name} {b.name} strips={strip_list(a.strips_shared_with(b))}\n")
   }
 
-  reply + "OK clashes={found.size}"
+  forecast = press.forecast(name)
+  missed = misses.find(layout, forecast)
+  for miss in missed {
+    reply.add("miss {miss.page} strip={miss.strip + 1} density={forecast.densities[miss.strip]}")
+    reply.add(" {if miss.is_light { "light" } else { "dark" }} cause={miss.cause.name}")
+    if not miss.rivals.is_empty() { reply.add(" against={miss.rivals.join(",")}") }
+    reply.add("\n")
+  }
+
+  basis = if press.sampler.measured is none { "layout" } else { "sample" }
+  reply + "OK clashes={found.size} misses={missed.size} basis={basis}"
 }
 
 // Lists the pages above and below this one, whose color changes along with it.
