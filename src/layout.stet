@@ -60,6 +60,17 @@ pub fn Layout.window(self, strip: Size) -> Window? {
   }
 }
 
+// Adds up how far each strip is outside its window.
+pub fn Layout.shortfall(self, densities: [Density]) -> Density {
+  var total: Density = 0
+  for strip, density in densities {
+    window = @window(strip) else continue
+    total += max(max(window.lightest - density, density - window.darkest), 0)
+  }
+
+  total
+}
+
 // Wherever a page has ink, the sheet's density is no further from its target than its tolerance.
 pub spec fn is_within_tolerance(pages: [Page], densities: [Density]) -> Bool {
   every page in pages {

@@ -28,6 +28,11 @@ test "a sheet is good only if every page is within tolerance wherever it has ink
   expect not layout.accepts([1.50, 1.45, 1.34, 0.00])
 }
 
+test "the shortfall counts only what's outside a window" {
+  expect photo_over_text().shortfall([1.50, 1.42, 1.35, 2.99]) == 0
+  expect photo_over_text().shortfall([1.53, 1.42, 1.30, 2.99]) == 0.08
+}
+
 test "a page needs its own name and its own place on the sheet" {
   var layout = photo_over_text()
   expect layout.add(page_at("ad", 2, 0, 1.40, [10])) fails :off_sheet

@@ -22,7 +22,7 @@ pub type Press {
   pub readonly sampler: Sampler,
   rollers: Rollers,
   coverage: List<F64> = [],                // The job's coverage, which every sheet needs.
-  pub readonly fruitless_waste: Size = 0,  // Sheets wasted since the last good sample or stall.
+  pub readonly fruitless_waste: Size = 0,  // Sheets wasted since the last good sample or stop.
 }
   // A locked key never moves, whatever the press is doing.
   claim every method { keeps_locked_keys(old @blade.keys, @blade.keys) }
@@ -102,7 +102,8 @@ pub fn Press.cancel(edit self, name: Name) -> Job {
 pub type Event =
   | corrected(sample: Size, keys_moved: Size)
   | filled
-  | stalled  // The color is out of tolerance, and the press can do no better by itself.
+  | stalled  // The color is out of tolerance, and no move of the keys would help.
+  | gave_up  // Too many sheets were wasted without a good sample.
 
 // Prints up to `limit` sheets of the job, but stops at the first event.
 pub fn Press.print(edit self, limit: Size) -> Event? {
@@ -121,7 +122,7 @@ pub fn Press.print(edit self, limit: Size) -> Event? {
     sheet = @print_sheet()
     if @is_filled() { return :filled }
     sample = @sampler.observe(sheet)
-    if @fruitless_waste >= max_fruitless_waste { return @stall() }
+    if @fruitless_waste >= max_fruitless_waste { return @stop(:gave_up) }
     if sample is some(usable) and @correct(usable) is some(event) { return event }
   }
 
@@ -129,9 +130,9 @@ pub fn Press.print(edit self, limit: Size) -> Event? {
 }
 
 // The next RUN tries again.
-fn Press.stall(edit self) -> Event {
+fn Press.stop(edit self, reason: Event) -> Event {
   @fruitless_waste = 0
-  :stalled
+  reason
 }
 
 fn Press.is_filled(self) -> Bool { @job is some(job) and job.is_filled() }
@@ -168,7 +169,7 @@ fn Press.correct(edit self, sample: Sheet) -> Event? {
   }
 
   plan = plan_correction(@blade, job.layout, sample)
-  if not is_worth_trying(job.layout, sample.densities, plan.densities) { return @stall() }
+  if not is_worth_trying(job.layout, sample.densities, plan.densities) { return @stop(:stalled) }
 
   keys_moved = plan.blade.keys_moved_since(@blade)
   @blade = plan.blade
@@ -181,15 +182,10 @@ fn plan_correction(take blade: Blade, layout: Layout, sample: Sheet) -> Forecast
   Forecast { blade, densities: ink.readings(film) }
 }
 
-// A correction is worth its waste if it should make the sheet good, or would at least change some
-// page's color by more than the rounding of a reading.
+// A correction is worth its waste if it should make the sheet good, or would at least bring it
+// nearer by more than the rounding of a reading.
 fn is_worth_trying(layout: Layout, measured: [Density], expected: [Density]) -> Bool {
-  if layout.accepts(expected) { return true }
-  for strip, density in measured {
-    if layout.window(strip) is not none and (expected[strip] - density).abs() > 0.01 { return true }
-  }
-
-  false
+  layout.accepts(expected) or layout.shortfall(measured) - layout.shortfall(expected) > 0.01
 }
 
 // Says how well the press could print a job, without moving a key. It goes by the latest sample if

@@ -52,11 +52,11 @@ test "a lock that spoils the color stalls the press, and it recovers when the ke
   expect press.run(100_000).last() == :filled
 }
 
-test "the press stalls even if someone keeps it from ever taking a sample" {
+test "the press gives up if someone keeps it from ever taking a sample" {
   var press = press_with(layout_of(1, 1, [page_at("photo", 0, 0, 1.40, [50])]), 100)
   for round in 1..=20 {
     press.set_key(0, round)
-    expect press.run(100) == if round < 20 { [] } else { [:stalled] }
+    expect press.run(100) == if round < 20 { [] } else { [:gave_up] }
   }
 }
 

@@ -98,6 +98,7 @@ fn run(edit connection: listener.Connection, name: Name, sheets: SheetCount) -> 
     match batch.event {
       some(:filled) => return "OK filled {outcome}"
       some(:stalled) => return "OK stalled {outcome}"
+      some(:gave_up) => return "OK gave_up {outcome}"
       some(:corrected(sample, keys_moved)) =>
         connection.send("corrected sheet={batch.last_sheet} sample={sample} keys={keys_moved}\n")
       none => {}
