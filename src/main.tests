@@ -174,6 +174,25 @@ test "clients that run a job at once print no more than its order between them" 
   })
 }
 
+test "a RUN doesn't carry on into a new job of the same name" {
+  with_server(() => {
+    preset_june("a", 100_000)
+    replacement = "CANCEL june\nJOB june 100000 1\nPAGE cover 1 1 1.40 0.05 50\nPRESET"
+    (ran, replaced) = simulate(only: [], () => {
+      tasks.all(() => send("a", "RUN june 3000"), () => send("b", replacement))
+    })
+
+    status = send("c", "STATUS")
+    old_sheets = number_in(replaced, "good") + number_in(replaced, "wasted")
+    new_sheets = number_in(status, "good") + number_in(status, "wasted")
+    if ran.starts_with("ERR no_such_job ") {
+      expect old_sheets < 3000 and new_sheets == 0
+    } else {
+      expect (old_sheets, new_sheets) is (3000, 0) | (0, 3000)
+    }
+  })
+}
+
 test "worn keys are corrected from a late sample" {
   with_worn_server("25", () => {
     preset_june("a", 500)

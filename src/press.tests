@@ -67,3 +67,87 @@ test "good color is left alone, however long the run" {
   expect press.run(100_000) == [:filled]
   expect press.job?.wasted == wasted
 }
+
+type Position = Int where 0 <= it < 4
+type Stretch = Int where 1 <= it <= 400
+type Hundredths = Int where 120 <= it <= 160
+
+type Action =
+  | set(Position, Opening)
+  | set_lock(Position, Bool)
+  | enrich(Hundredths)
+  | new_job
+  | print(Stretch)
+
+// What someone standing at the press would have written down. It uses none of the press's counts.
+type Logbook {
+  target: Int = 140,
+  sheets: List<List<Density>> = [],
+  last_change: Int = 0,
+  good: Int = 0,
+}
+
+fn photo_job() -> Job {
+  Job("june", 100_000, layout_of(4, 1, [page_at("photo", 0, 0, 1.40, [90, 60, 0, 5])]))
+}
+
+fn Logbook.watch_one_sheet(edit self, edit press: Press) {
+  before = copy press.blade
+  event = press.print(1)
+  densities = copy (press.last_sheet else panic("a sheet was printed")).densities
+  if [0, 1, 3].all(strip => (densities[strip].units - @target).abs() <= 5) { @good += 1 }
+  @sheets.push(densities)
+  if press.blade == before { return }
+
+  some(:corrected(sample, _)) = event else panic("the keys moved without a correction")
+  expect sample > @last_change + 150
+
+  // The sample is the one that the new openings came from, and waiting longer would have shown
+  // the same color.
+  layout = press.job_named("june").layout
+  sheet = Sheet { number: sample, densities: @sheets[sample - 1] }
+  expect press.blade == plan_correction(before, layout, sheet).blade
+  var rollers = copy press.rollers
+  for _ in 0..300 { rollers.turn(before.openings(), layout.coverage()) }
+  for strip, density in ink.readings(rollers.film) {
+    expect (density - sheet.densities[strip]).abs() <= 0.01
+  }
+
+  @last_change = @sheets.size
+}
+
+test "whatever the operator does, an onlooker sees the rules kept" (
+  actions: List<Action>,
+  wear: Wear,
+  delay: Delay,
+) {
+  var press = Press(Blade(4, 150), Rollers(4, wear, 1), delay), log = Logbook {}
+  press.preset(photo_job())
+  for action in actions {
+    before = copy press.blade
+    match action {
+      :set(key, opening) => {
+        press.set_key(key, opening) catch :locked {}
+        if press.blade != before { log.last_change = log.sheets.size }
+      }
+      :set_lock(key, is_locked) => press.set_lock(key, is_locked)
+      :enrich(target) => {
+        press.retarget("june", "photo", Density.units(target), 0.05)
+        log.target = target
+      }
+      :new_job => {
+        _ = press.cancel("june")
+        press.preset(photo_job())
+        log = Logbook {}
+      }
+      :print(sheets) => for _ in 0..sheets { log.watch_one_sheet(edit press) }
+    }
+
+    openings = press.blade.openings()
+    for i in 1..4 { expect (openings[i] - openings[i - 1]).abs() <= 150 }
+    for i, key in before.keys { expect not key.is_locked or openings[i] == key.opening }
+
+    job = press.job_named("june")
+    expect job.good == log.good and job.wasted == log.sheets.size - log.good
+  }
+}

@@ -22,7 +22,7 @@ pub const options: listener.Options = listener.Options {
   request_read_timeout: 30s,
   shutdown_timeout: 4s,
   files_per_connection: 0,
-  memory_per_connection: 1 << 20,  // A draft can have a thousand pages.
+  memory_per_connection: 4 << 20,  // The conflicts of a thousand pages can take over 2 MB.
 }
 
 pub fn handle_connection(edit connection: listener.Connection) {
