@@ -22,6 +22,12 @@ const limit_weight = 400.0
 // saved would drag good ones out of tolerance, and their pages would be blamed too.
 const slope_past_limit = 2.0 + 2.0 * limit_weight * (1.0 - near_limit)
 
+spec fn only_moves_free_keys(before: Blade, after: Blade) -> Bool {
+  keeps_locked_keys(before.keys, after.keys)
+    and has_same_locks(before.keys, after.keys)
+    and after.bend == before.bend
+}
+
 // The film that a strip should have, and how much thinner or thicker it may be.
 data Goal { aim: F64, room_below: F64, room_above: F64 }
 
@@ -72,7 +78,7 @@ fn Search.cost_with(self, change: [F64]) -> F64 {
 // worth moving together where the blade is too taut between them to move one alone.
 fn Search.improve(edit self, edit blade: Blade, first: Size, steps: Int) -> Bool {
   require -256 <= steps <= 256
-  claim keeps_locked_keys(old blade.keys, blade.keys) and has_same_locks(old blade.keys, blade.keys)
+  claim only_moves_free_keys(old blade, blade)
 
   var change = List.filled(@film.size, 0.0)
   for last in first..blade.keys.size {
@@ -97,7 +103,7 @@ fn Search.improve(edit self, edit blade: Blade, first: Size, steps: Int) -> Bool
 // film that's expected once the move has taken effect.
 pub fn adjust(edit blade: Blade, layout: Layout, take film: List<F64>) -> List<F64> {
   require blade.keys.size == layout.strip_count and film.size == layout.strip_count
-  claim keeps_locked_keys(old blade.keys, blade.keys) and has_same_locks(old blade.keys, blade.keys)
+  claim only_moves_free_keys(old blade, blade)
 
   var search = Search(layout, film)
   for size in step_sizes {
@@ -118,7 +124,7 @@ pub fn adjust(edit blade: Blade, layout: Layout, take film: List<F64>) -> List<F
 
 // Sets the keys from the layout alone, as if none were worn. Returns the film that's expected.
 pub fn preset(edit blade: Blade, layout: Layout) -> List<F64> {
-  claim keeps_locked_keys(old blade.keys, blade.keys) and has_same_locks(old blade.keys, blade.keys)
+  claim only_moves_free_keys(old blade, blade)
 
   film = rollers.steady_film(blade.openings(), layout.coverage())
   adjust(edit blade, layout, film)

@@ -24,6 +24,9 @@ pub type Press {
   coverage: List<F64> = [],                // The job's coverage, which every sheet needs.
   pub readonly fruitless_waste: Size = 0,  // Sheets wasted since the last good sample or stop.
 }
+  // The blade's limit is the one that the press was built with.
+  claim every method { @blade.bend == old @blade.bend }
+
   // A locked key never moves, whatever the press is doing.
   claim every method { keeps_locked_keys(old @blade.keys, @blade.keys) }
 
