@@ -2,7 +2,7 @@
 
 ## Open questions about the spec
 - **How many inks?** The spec speaks of one row of keys, so the press has one ink, and its color is a density. A four-color press would be four of these.
-- **When has a change taken effect?** Ink on rollers approaches its new level and never quite arrives. Here a change has taken effect after 150 sheets, by when even the slowest strip is within one reading (0.01) of where it will end. A change is a move of any key, or a new job's plates.
+- **When has a change taken effect?** Ink on rollers approaches its new level and never quite arrives. Here a change has taken effect after 150 sheets, by when even the slowest strip is within one reading (0.01) of where it will end. That holds for a move of any key, and for a new job's plates. A new target moves no ink, so it takes effect with the next sheet.
 - **Do good sheets stay good when a target changes?** They do. A sheet is judged once, by the targets that held when it was printed.
 - **Should anything survive a restart, or need a sign-in?** The spec asks for neither. The press is kept in memory, and anyone who can reach its port may work it.
 

@@ -233,9 +233,9 @@ test "enriching a photograph darkens the text below it" {
     expect send("b", "TARGET june photo 1.50 0.04") == "affects text strips=1,2,3,4\nOK affected=1"
 
     // The old color is now waste. The text accepts up to 1.48, so the press aims for 1.47.
-    expect send("a", "RUN june 20") == """
-      corrected sheet=211 sample=181 keys=4
-      OK paused printed=20 job=june ordered=5000 good=159 wasted=61
+    expect send("a", "RUN june 40") == """
+      corrected sheet=231 sample=201 keys=4
+      OK paused printed=40 job=june ordered=5000 good=159 wasted=81
       """
     expect send("a", "RUN june 9999").starts_with("OK filled ")
     lines = send("a", "STRIPS june").lines()

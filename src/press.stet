@@ -86,11 +86,14 @@ pub fn Press.preset(edit self, take job: Job) {
   @sampler = Sampler(@sampler.delay)
 }
 
-// No key moves until the next sample is judged by the new target.
+// A new target takes effect with the next sheet. No key moves until a sample is judged by it.
 pub fn Press.retarget(edit self, name: Name, page: Name, target: Target, tolerance: Tolerance) {
+  claim if succeeds { @sampler.in_hand is none }
+
   edit job = @job else fail Refusal.no_such_job
   if job.name != name { fail Refusal.no_such_job }
   job.retarget(page, target, tolerance)
+  @sampler.drop_sample_in_hand()
 }
 
 // Takes a job off the press, and returns it with its final counts.

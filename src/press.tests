@@ -84,6 +84,7 @@ type Logbook {
   target: Int = 140,
   sheets: List<List<Density>> = [],
   last_change: Int = 0,
+  last_retarget: Int = 0,
   good: Int = 0,
 }
 
@@ -100,7 +101,7 @@ fn Logbook.watch_one_sheet(edit self, edit press: Press) {
   if press.blade == before { return }
 
   some(:corrected(sample, _)) = event else panic("the keys moved without a correction")
-  expect sample > @last_change + 150
+  expect sample > @last_change + 150 and sample > @last_retarget
 
   // The sample is the one that the new openings came from, and waiting longer would have shown
   // the same color.
@@ -134,6 +135,7 @@ test "whatever the operator does, an onlooker sees the rules kept" (
       :enrich(target) => {
         press.retarget("june", "photo", Density.units(target), 0.05)
         log.target = target
+        log.last_retarget = log.sheets.size
       }
       :new_job => {
         _ = press.cancel("june")

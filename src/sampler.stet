@@ -30,6 +30,8 @@ pub fn Sampler.note_change(edit self, printed: Size) {
   @measured = none
 }
 
+pub fn Sampler.drop_sample_in_hand(edit self) { @in_hand = none }
+
 fn Sampler.has_settled_by(self, sheet: Sheet) -> Bool { sheet.number - @changed_at > settle_sheets }
 
 // Call this with each sheet as it's printed. Returns a sample whose result has just come back,
