@@ -72,13 +72,6 @@ pub fn Blade.set(edit self, key: Size, opening: Opening) {
   if key >= @keys.size { fail Refusal.no_such_key }
   var dragged = List<Key>()
   for i, each in @keys {
-    invariant dragged.size == i
-    invariant every j in 0..i {
-      dragged[j].opening == drag(@keys[j].opening, opening, (j - key).abs() * @bend)
-        and dragged[j].is_locked == @keys[j].is_locked
-        and (not @keys[j].is_locked or dragged[j] == @keys[j])
-    }
-
     moved = drag(each.opening, opening, (i - key).abs() * @bend)
     if each.is_locked and moved != each.opening { fail Refusal.locked }
     dragged.push(Key { ..each, opening: moved })

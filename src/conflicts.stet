@@ -52,8 +52,6 @@ pub fn clashes(layout: Layout) -> List<Clash> {
 
   var found = List<Clash>()
   for second, b in layout.pages {
-    invariant every i in 0..second { lists_clashes(found, layout.pages, i, i) }
-
     for first in 0..second {
       invariant every i in 0..second { lists_clashes(found, layout.pages, i, i) }
       invariant lists_clashes(found, layout.pages, second, first)

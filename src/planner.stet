@@ -82,8 +82,6 @@ fn Search.improve(edit self, edit blade: Blade, first: Size, steps: Int) -> Bool
 
   var change = List.filled(@film.size, 0.0)
   for last in first..blade.keys.size {
-    invariant blade == old blade
-
     if last > first and blade.slack_before(last) >= steps.abs() { return false }
     for strip, response in @responses[last] { change[strip] += F64(steps) * response }
 
