@@ -13,3 +13,15 @@
 4. Only sheets within tolerance count toward my order. Every other sheet is reported as waste, and no more are printed once the order is filled.
 5. If two of my pages share a strip and no color suits both, I'm told which, and I'm never told so when one does.
 6. A job that can't be printed stops, and doesn't waste paper without end.
+
+## Other rules that a user would notice
+- Any refused request, other than `ERR busy`, discards that connection's draft. So a pipelined `PRESET` can't start a job with a page missing.
+- A refused request leaves the press as it was. But a `RUN` whose job is canceled partway ends with `ERR no_such_job`, and the sheets that it had printed are in the reply to `CANCEL`.
+- The keys are left alone while samples are within tolerance, even if they're off the target.
+- A key that's set by hand will be corrected like any other, unless it's locked.
+- Where pages clash, the press aims halfway between their limits. Every such sheet is waste.
+- After `stalled` or `gave_up`, another `RUN` tries again, and wastes more sheets if nothing has changed.
+- Locks, openings and the ink on the rollers carry over from one job to the next. The rollers are clean when the server starts.
+- Every strip is measured, even a blank one, as if the sheet had a color bar. Measuring a sample doesn't spoil it.
+- A `RUN` may go on after its client disconnects. `STATUS` has the counts, and `CANCEL` stops it.
+- A connection that's silent for ten minutes is closed, and its draft is lost.
