@@ -88,13 +88,20 @@ type Logbook {
   good: Int = 0,
 }
 
+const photo_copies = 3000
+
 fn photo_job() -> Job {
-  Job("june", 100_000, layout_of(4, 1, [page_at("photo", 0, 0, 1.40, [90, 60, 0, 5])]))
+  Job("june", photo_copies, layout_of(4, 1, [page_at("photo", 0, 0, 1.40, [90, 60, 0, 5])]))
 }
 
 fn Logbook.watch_one_sheet(edit self, edit press: Press) {
   before = copy press.blade
   event = press.print(1)
+  if @good == photo_copies {
+    expect event == :filled and press.printed() == @sheets.size and press.blade == before
+    return
+  }
+
   densities = copy (press.last_sheet else panic("a sheet was printed")).densities
   if [0, 1, 3].all(strip => (densities[strip].units - @target).abs() <= 5) { @good += 1 }
   @sheets.push(densities)
@@ -152,4 +159,12 @@ test "whatever the operator does, an onlooker sees the rules kept" (
     job = press.job_named("june")
     expect job.good == log.good and job.wasted == log.sheets.size - log.good
   }
+}
+
+test "an onlooker sees nothing printed once the order is filled" {
+  var press = Press(Blade(4, 150), Rollers(4, 0, 1), 1), log = Logbook {}
+  press.preset(photo_job())
+  for _ in 0..photo_copies + 500 { log.watch_one_sheet(edit press) }
+
+  expect log.good == photo_copies and press.job?.good == photo_copies
 }
