@@ -268,8 +268,76 @@ test "a solid beside light text is reported before any paper is wasted, and agai
       OK clashes=0 misses=3 basis=layout
       """
 
-    expect send("a", "RUN june 9999").starts_with("OK stalled printed=181 ")
+    expect send("a", "RUN june 9999")
+      == "OK stalled printed=181 job=june ordered=500 good=0 wasted=181"
     expect send("a", "CONFLICTS june").ends_with("\nOK clashes=0 misses=3 basis=sample")
+  })
+}
+
+// Starts a press with eight keys, and presets a gown above text, beside an advertisement above
+// shoes. `coverage` is for the gown, the advertisement, the text and the shoes, in that order.
+fn with_gown(wear: Str, gown: Str, text: Str, coverage: [Str], scenario: fn()) {
+  settings = ["--listen", "127.0.0.1:8090", "--keys", "8", "--wear", wear]
+  scenarios.run(main, settings: settings, () => {
+    for request in [
+      "JOB j 20000 2",
+      "PAGE gown 1 1 {gown} {coverage[0]}",
+      "PAGE ad 1 5 1.40 0.05 {coverage[1]}",
+      "PAGE text 2 1 {text} {coverage[2]}",
+      "PAGE shoes 2 5 1.40 0.05 {coverage[3]}",
+      "PRESET",
+    ] {
+      expect send("a", request) == "OK"
+    }
+
+    scenario()
+  })
+}
+
+const gown_coverage: List<Str> = ["70 90 50 60", "30 45 40 60", "15 10 15 10", "45 40 60 45"]
+
+// Expects the job to have no conflicts, and to be filled. Returns how many corrections that took.
+fn fill_gown(basis: Str) -> Size {
+  expect send("a", "CONFLICTS j") == "OK clashes=0 misses=0 basis={basis}"
+  reply = send("a", "RUN j 100000")
+  expect reply.contains("OK filled ") and number_in(reply, "good") == 20000
+  reply.count("corrected ")
+}
+
+test "pages whose limits just meet don't spoil the page beside them" {
+  with_gown("0", "1.50 0.05", "1.40 0.05", gown_coverage, () => { expect fill_gown("layout") == 0 })
+}
+
+test "pages whose limits just meet are preset with their heaviest strips next to another page" {
+  coverage = ["60 55 85 75", "35 35 45 55", "15 10 15 15", "45 40 35 40"]
+  with_gown("0", "1.50 0.05", "1.40 0.05", coverage, () => { expect fill_gown("layout") == 0 })
+}
+
+test "a page with no tolerance doesn't spoil the page beside it" {
+  with_gown("0", "1.45 0.00", "1.40 0.08", gown_coverage, () => { expect fill_gown("layout") == 0 })
+}
+
+test "pages whose limits just meet are printed on a worn press" {
+  coverage = ["90 65 65 85", "30 40 60 35", "10 15 20 15", "40 55 35 30"]
+  with_gown("10", "1.50 0.05", "1.40 0.05", coverage, () => { _ = fill_gown("layout") })
+}
+
+test "a photograph can be enriched during a run, as far as the text below it allows" {
+  coverage = ["55 85 70 50", "30 35 55 50", "15 20 15 15", "60 30 40 45"]
+  with_gown("0", "1.40 0.05", "1.40 0.05", coverage, () => {
+    expect send("a", "RUN j 1000").starts_with("OK paused ")
+    expect send("a", "TARGET j gown 1.50 0.05").ends_with("OK affected=1")
+    expect fill_gown("sample") == 1
+  })
+}
+
+test "pages whose limits just fail to meet clash, and the page beside them isn't blamed" {
+  with_gown("0", "1.51 0.05", "1.40 0.05", gown_coverage, () => {
+    expect send("a", "CONFLICTS j")
+      == "clash gown text strips=1,2,3,4\nOK clashes=1 misses=0 basis=layout"
+
+    reply = send("a", "RUN j 100000")
+    expect reply.contains("OK stalled ") and number_in(reply, "good") == 0
   })
 }
 
