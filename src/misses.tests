@@ -50,7 +50,8 @@ test "a page misses if its key is locked, or can open no further" {
 test "a strip that can't be saved doesn't take the pages beside it along" {
   var blade = Blade(3, 1000)
   blade.set_lock(1, true)
-  pages = List.filled_by(3, strip => page_at("p{strip}", 0, strip, 1.40, [50]))
+  var pages = List.filled_by(3, strip => page_at("p{strip}", 0, strip, 1.40, [50]))
+  pages[1].tolerance = ink.Density.units(each(0..=40))
   expect misses_after_preset(blade, pages).map(miss => miss.page) == ["p1"]
 }
 

@@ -1,7 +1,7 @@
 import ./blade { Bend }
 import ./ink { readings }
 import ./page { Page }
-import ./samples { layout_of, page_at, printable_layout }
+import ./samples { exacting_job, layout_of, page_at, printable_layout, RoomyBend }
 
 test "heavier coverage gets a wider opening, for the same color" {
   var blade = Blade(4, 200)
@@ -56,6 +56,17 @@ test "pages that clash get the color halfway between them" {
 test "if some setting of the keys prints a layout, the preset does" (seed: u32, bend: Bend) {
   var blade = Blade(12, bend)
   layout = printable_layout(blade, Int(seed), rollers.Rollers(12, 0, 1))
+  film = preset(edit blade, layout)
+  expect layout.accepts(readings(rollers.steady_film(blade.openings(), layout.coverage())))
+  expect layout.accepts(readings(film))
+}
+
+test "a layout that can be printed is preset, however few densities its strips accept" (
+  seed: u32,
+  bend: RoomyBend,
+) {
+  (locked, layout) = exacting_job(12, bend, Int(seed))
+  var blade = copy locked
   film = preset(edit blade, layout)
   expect layout.accepts(readings(rollers.steady_film(blade.openings(), layout.coverage())))
   expect layout.accepts(readings(film))

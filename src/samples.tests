@@ -1,9 +1,9 @@
 // Pages and layouts for the other modules' tests.
 import random
 import ./blade { Blade, KeyCount }
-import ./ink
+import ./ink { Density }
 import ./layout { Layout, RowCount }
-import ./page { Name, Page, Percent, Target }
+import ./page { Name, Page, Percent, Target, Tolerance }
 import ./rollers { Rollers }
 
 // The row and the strip count from 0. The tolerance is 0.05.
@@ -24,11 +24,12 @@ pub fn layout_of(strip_count: KeyCount, row_count: RowCount, pages: [Page]) -> L
   sheet
 }
 
-// Makes a layout that's known to be printable. It sets a copy of the blade at random, prints on
-// these rollers, and gives each strip a page whose target is within 0.03 of what came out.
-pub fn printable_layout(blade: Blade, seed: Int, take rollers: Rollers) -> Layout {
-  var rng = random.new(seed), setting = copy blade, percents = List<Percent>()
-  key_count = blade.keys.size
+// A sheet that was printed with random coverage, at a random setting of the keys.
+data Print { setting: Blade, percents: List<Percent>, densities: List<Density> }
+
+fn print_at_random(take setting: Blade, take rollers: Rollers, edit rng: random.Rng) -> Print {
+  var percents = List<Percent>()
+  key_count = setting.keys.size
   for _ in 0..3 * key_count {
     setting.set(rng.below(key_count), 100 + rng.below(500)) catch _ {}  // A lock may refuse it.
   }
@@ -40,13 +41,55 @@ pub fn printable_layout(blade: Blade, seed: Int, take rollers: Rollers) -> Layou
   coverage = percents.map(percent => F64(percent) / 100.0)
   for _ in 0..300 { rollers.turn(setting.openings(), coverage) }
 
-  var sheet = Layout(key_count, 1)
-  for strip, film in rollers.film {
+  Print { setting, percents, densities: ink.readings(rollers.film) }
+}
+
+// Makes a layout that's known to be printable. It sets a copy of the blade at random, prints on
+// these rollers, and gives each strip a page whose target is within 0.03 of what came out.
+pub fn printable_layout(blade: Blade, seed: Int, take rollers: Rollers) -> Layout {
+  var rng = random.new(seed), sheet = Layout(blade.key_count(), 1)
+  print = print_at_random(blade, rollers, edit rng)
+  for strip, density in print.densities {
     // A strip that's darker than any target is given to a page that accepts it all the same.
-    wanted = ink.reading(film) + ink.Density.units(rng.below(7) - 3)
-    page = page_at("p{strip}", 0, strip, wanted.clamp(0, 2.50), [percents[strip]])
+    wanted = density + Density.units(rng.below(7) - 3)
+    page = page_at("p{strip}", 0, strip, wanted.clamp(0, 2.50), [print.percents[strip]])
     sheet.add(if wanted > 2.50 { Page { ..page, tolerance: 0.40 } } else { page })
   }
 
   sheet
+}
+
+pub type RoomyBend = Int where 20 <= it <= 1000
+
+// Makes a layout in which half of the strips accept only one density, and a blade with some of its
+// keys locked. Unworn, it can print that layout, with ten steps of its bend to spare.
+pub fn exacting_job(key_count: KeyCount, bend: RoomyBend, seed: Int) -> (Blade, Layout) {
+  var rng = random.new(seed), blade = Blade(key_count, bend), sheet = Layout(key_count, 2)
+  print = print_at_random(Blade(key_count, bend - 10), Rollers(key_count, 0, 1), edit rng)
+  for strip, density in print.densities {
+    if rng.chance(0.1) {
+      blade.set(strip, print.setting.keys[strip].opening)
+      blade.set_lock(strip, true)
+    }
+
+    for row, (target, tolerance) in colors_that_accept(density, edit rng) {
+      page = page_at("p{row}-{strip}", row, strip, target, [print.percents[strip]])
+      sheet.add(Page { ..page, tolerance })
+    }
+  }
+
+  (blade, sheet)
+}
+
+// Picks targets and tolerances for a strip's two pages.
+fn colors_that_accept(density: Density, edit rng: random.Rng) -> [(Target, Tolerance); 2] {
+  if density < 0.05 { return [(density, 0.00); 2] }
+  if density > 2.45 { return [(2.50, 0.40); 2] }
+  near = density + Density.units(rng.below(7) - 3)
+  match rng.below(4) {
+    0 => [(density + 0.05, 0.05), (density - 0.05, 0.05)]
+    1 => [(density, 0.00), (near, 0.08)]
+    2 => [(near, 0.05); 2]
+    else => [(near, 0.30); 2]
+  }
 }
