@@ -1,14 +1,20 @@
 // Chooses the openings that bring a sheet nearest to its pages' colors.
 //
 // The film is linear in the openings, and the cost is convex in the film, so the planner only has
-// to go downhill. It tries moves of a shrinking size, and keeps each one that lowers the cost.
-import ./blade { Blade, has_same_locks, keeps_locked_keys }
+// to go downhill. It tries moves of a shrinking size, and keeps each one that lowers the cost. Keys
+// only move in whole steps, so if that leaves a strip out, it tries moving them all at once.
+import ./blade { Blade, has_same_locks, keeps_locked_keys, Opening }
 import ./ink
 import ./layout { Layout, Window }
 import ./rollers
 
 const step_sizes = [256, 128, 64, 32, 16, 8, 4, 2, 1]
 const max_sweeps = 200  // This bounds the work for each step size. A few are usually enough.
+
+// When all the keys move at once, each makes one of these moves. That's slow to work out, so it's
+// only repeated while it saves this share of the cost, which it won't if a sheet can't be printed.
+const joint_steps = [0, 1, -1, 3, -3, 9, -9]
+const least_gain = 0.003
 
 // A density may be this far outside a window, and still be read as inside it.
 const rounding = 0.005
@@ -22,6 +28,15 @@ const limit_weight = 400.0
 // saved would drag good ones out of tolerance, and their pages would be blamed too.
 const slope_past_limit = 2.0 + 2.0 * limit_weight * (1.0 - near_limit)
 
+// The cheapest setting can leave one strip a hair past its limit, to ease others that are near
+// theirs. At this slope it won't.
+const strict_slope = 1000.0 * slope_past_limit
+
+// This is the width of a window of ± 0.05, with its rounding. A narrower one has its cost scaled
+// down, so that it climbs no faster past its limit. If it did, the slightest bleed into that strip
+// would outweigh any gain beside it, and its neighbors would be left far out of tolerance.
+const ordinary_width = 0.11
+
 spec fn only_moves_free_keys(before: Blade, after: Blade) -> Bool {
   keeps_locked_keys(before.keys, after.keys)
     and has_same_locks(before.keys, after.keys)
@@ -29,29 +44,40 @@ spec fn only_moves_free_keys(before: Blade, after: Blade) -> Bool {
 }
 
 // The film that a strip should have, and how much thinner or thicker it may be.
-data Goal { aim: F64, room_below: F64, room_above: F64 }
+data Goal { aim: F64, room_below: F64, room_above: F64, weight: F64 }
 
 // If a strip's pages clash, its window is inside out, and the aim is halfway between them.
 fn Goal.new(window: Window) -> Goal {
   low = ink.to_float(min(window.lightest, window.darkest)) - rounding
   high = ink.to_float(max(window.lightest, window.darkest)) + rounding
   aim = ink.film_for((low + high) / 2.0)
-  Goal { aim, room_below: aim - ink.film_for(low), room_above: ink.film_for(high) - aim }
+  Goal {
+    aim,
+    room_below: aim - ink.film_for(low),
+    room_above: ink.film_for(high) - aim,
+    weight: min((high - low) / ordinary_width, 1.0),
+  }
 }
 
-fn strip_cost(goal: Goal?, film: F64) -> F64 {
+// This is 0 at the aim, and 1 at either limit.
+fn Goal.error(self, film: F64) -> F64 {
+  if film < @aim { (@aim - film) / @room_below } else { (film - @aim) / @room_above }
+}
+
+fn strip_cost(goal: Goal?, film: F64, slope: F64) -> F64 {
   // A blank strip only has a slight wish to save ink.
-  Goal { aim, room_below, room_above } = goal else return film * film
-  error = if film < aim { (aim - film) / room_below } else { (film - aim) / room_above }
+  wanted = goal else return film * film
+  error = wanted.error(film)
   inside = min(error, 1.0)
   excess = max(inside - near_limit, 0.0)
-  inside * inside + limit_weight * excess * excess + slope_past_limit * (error - inside)
+  wanted.weight * (inside * inside + limit_weight * excess * excess + slope * (error - inside))
 }
 
 type Search {
   goals: List<Goal?>,
   responses: List<List<F64>>,  // For each key, the film that one step of it adds to each strip.
   film: List<F64>,             // The film that's expected from the keys as they now are.
+  slope: F64 = slope_past_limit,
   cost: F64 = 0.0,
 }
 
@@ -69,7 +95,9 @@ fn Search.new(layout: Layout, take film: List<F64>) -> Search {
 
 fn Search.cost_with(self, change: [F64]) -> F64 {
   var cost = 0.0
-  for strip, goal in @goals { cost += strip_cost(goal, @film[strip] + change[strip]) }
+  for strip, goal in @goals {
+    cost += strip_cost(goal, @film[strip] + change[strip], @slope)
+  }
 
   cost
 }
@@ -97,6 +125,71 @@ fn Search.improve(edit self, edit blade: Blade, first: Size, steps: Int) -> Bool
   false
 }
 
+fn Search.is_within_limits(self) -> Bool {
+  every strip, goal in @goals { goal is not some(wanted) or wanted.error(@film[strip]) < 1.0 }
+}
+
+// New openings for the first so many keys, with the change of film and the cost that they'd give.
+data Trial { openings: List<Opening>, change: List<F64>, cost: F64 }
+
+// Tries the next key at each nearby opening that the blade allows. Little ink bleeds further than
+// two strips, so of the trials that end with the same two openings, only the cheapest is kept.
+fn Search.extend(self, trials: [Trial], blade: Blade, key: Size) -> List<Trial> {
+  now = blade.keys[key].opening
+  var cheapest = Map<(Opening?, Opening), Trial>()
+  for trial in trials {
+    left = trial.openings.last()
+    for steps in joint_steps {
+      if blade.keys[key].is_locked and steps != 0 { continue }
+      opening = Opening.of(now + steps) else continue
+      if left is some(neighbor) and (opening - neighbor).abs() > blade.bend { continue }
+
+      var change = copy trial.change
+      for strip, response in @responses[key] { change[strip] += F64(steps) * response }
+
+      cost = @cost_with(change)
+      if cheapest.get((left, opening)) is some(rival) and rival.cost <= cost { continue }
+      cheapest[(left, opening)] = Trial { openings: trial.openings + [opening], change, cost }
+    }
+  }
+
+  cheapest.values()
+}
+
+// Moves all the keys at once, each by a few steps of its own, to the cheapest setting nearby.
+fn Search.improve_together(edit self, edit blade: Blade) {
+  claim only_moves_free_keys(old blade, blade)
+
+  unmoved = Trial { openings: [], change: List.filled(@film.size, 0.0), cost: @cost }
+  var trials: List<Trial> = [unmoved]
+  for key in 0..blade.keys.size { trials = @extend(trials, blade, key) }
+
+  best = trials.min_by(trial => trial.cost) else panic("the keys can always stay where they are")
+  for key, opening in best.openings {
+    blade.set(key, opening) catch _ { panic("a trial keeps to the blade and its locks") }
+  }
+
+  for strip, extra in best.change { @film[strip] += extra }
+
+  @cost = best.cost
+}
+
+// Moves the keys together until every strip is within its limits, or there's little left to gain.
+fn Search.fine_tune(edit self, edit blade: Blade, slope: F64) -> Bool {
+  claim only_moves_free_keys(old blade, blade)
+
+  @slope = slope
+  @cost = @cost_with(List.filled(@film.size, 0.0))
+  for _ in 0..max_sweeps {
+    if @is_within_limits() { break }
+    cost_before = @cost
+    @improve_together(edit blade)
+    if cost_before - @cost < least_gain * cost_before { break }
+  }
+
+  @is_within_limits()
+}
+
 // Moves the keys to suit the layout, given the film that they give where they are. Returns the
 // film that's expected once the move has taken effect.
 pub fn adjust(edit blade: Blade, layout: Layout, take film: List<F64>) -> List<F64> {
@@ -117,7 +210,14 @@ pub fn adjust(edit blade: Blade, layout: Layout, take film: List<F64>) -> List<F
     }
   }
 
-  search.film
+  if search.fine_tune(edit blade, slope_past_limit) { return search.film }
+
+  // A strict search pushes good strips to their very limits, so it's only used if it saves the
+  // sheet.
+  var strict = copy search, strained = copy blade
+  if not strict.fine_tune(edit strained, strict_slope) { return search.film }
+  blade = strained
+  strict.film
 }
 
 // Sets the keys from the layout alone, as if none were worn. Returns the film that's expected.

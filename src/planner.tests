@@ -61,13 +61,32 @@ test "if some setting of the keys prints a layout, the preset does" (seed: u32, 
   expect layout.accepts(readings(film))
 }
 
-test "a layout that can be printed is preset, however few densities its strips accept" (
-  seed: u32,
-  bend: RoomyBend,
-) {
-  (locked, layout) = exacting_job(12, bend, Int(seed))
+fn expect_exacting_preset(seed: Int, bend: RoomyBend) {
+  (locked, layout) = exacting_job(12, bend, seed)
   var blade = copy locked
   film = preset(edit blade, layout)
   expect layout.accepts(readings(rollers.steady_film(blade.openings(), layout.coverage())))
   expect layout.accepts(readings(film))
+}
+
+test "a layout that can be printed is preset, however few densities its strips accept" (
+  seed: u32,
+  bend: RoomyBend,
+) {
+  expect_exacting_preset(Int(seed), bend)
+}
+
+test "a strip is brought in by small moves of some keys, with a larger move of another" {
+  (seed, bend) = each((790940741, 105), (1276, 105), (12360, 200))
+  expect_exacting_preset(seed, bend)
+}
+
+test "a page goes to its very limit, if that saves a locked strip that accepts one density" {
+  var blade = Blade(2, 200)
+  blade.set(0, 300)
+  blade.set_lock(0, true)
+  by_hand = readings(rollers.steady_film([300, each(200..=400)], [0.5, 0.5]))
+  strict = Page { ..page_at("strict", 0, 0, by_hand[0], [50]), tolerance: 0.00 }
+  layout = layout_of(2, 1, [strict, page_at("easy", 0, 1, by_hand[1] + each(-0.05, 0.05), [50])])
+  expect layout.accepts(readings(preset(edit blade, layout)))
 }
