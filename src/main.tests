@@ -331,6 +331,20 @@ test "a photograph can be enriched during a run, as far as the text below it all
   })
 }
 
+test "corrections on a worn press don't swing back and forth across a strip's one density" {
+  coverage = ["55 90 75 80", "35 35 50 35", "10 20 20 15", "50 35 50 55"]
+  with_gown("10", "1.50 0.05", "1.40 0.05", coverage, () => { _ = fill_gown("layout") })
+}
+
+test "corrections after a new target don't swing back and forth across a strip's one density" {
+  coverage = ["85 55 50 70", "55 60 45 50", "20 20 20 15", "45 35 60 50"]
+  with_gown("0", "1.40 0.05", "1.40 0.05", coverage, () => {
+    expect send("a", "RUN j 1000").starts_with("OK paused ")
+    expect send("a", "TARGET j gown 1.50 0.05").ends_with("OK affected=1")
+    expect fill_gown("sample") == 1
+  })
+}
+
 test "pages whose limits just fail to meet clash, and the page beside them isn't blamed" {
   with_gown("0", "1.51 0.05", "1.40 0.05", gown_coverage, () => {
     expect send("a", "CONFLICTS j")
