@@ -1,6 +1,8 @@
+import random
 import ./blade { Bend }
+import ./page { Page }
 import ./rollers { Wear }
-import ./samples { layout_of, page_at, printable_layout }
+import ./samples { exacting_job, layout_of, page_at, printable_layout, RoomyBend }
 
 // Prints until the order is filled or `limit` sheets are gone, and returns what happened.
 fn Press.run(edit self, limit: Size) -> List<Event> {
@@ -25,6 +27,43 @@ test "if some setting of the worn keys prints a job, the press finds it" (
   var press = Press(blade, rollers, delay)
   press.preset(Job("june", 400, printable_layout(blade, Int(seed), rollers)))
   expect press.run(2000).last() == :filled
+}
+
+test "an unworn press reaches any new targets that it can print, however exacting" (
+  seed: u32,
+  bend: RoomyBend,
+  delay: Delay,
+) {
+  (blade, layout) = exacting_job(12, bend, Int(seed))
+  var press = Press(blade, Rollers(12, 0, 1), delay)
+  loose = layout.pages.map(page => Page { ..page, target: 1.40, tolerance: 0.40 })
+  press.preset(Job("june", 1000, layout_of(12, 2, loose)))
+  _ = press.run(300)
+  for page in layout.pages {
+    press.retarget("june", page.name, page.target, page.tolerance)
+  }
+
+  expect layout.accepts(press.forecast("june").densities)
+  events = press.run(3000)
+  expect events.last() == :filled
+
+  // It takes a second correction if a strip was still a hair from settled when it was sampled.
+  expect events.count(event => event is :corrected(_, _)) <= 2
+}
+
+test "a worn press prints a gown whose limit just meets the text's, whatever their coverage" {
+  seed = each(0..200)
+  var rng = random.new(seed)
+  layout = layout_of(8, 2, [
+    page_at("gown", 0, 0, 1.50, List.filled_by(4, _ => 50 + rng.below(41))),
+    page_at("ad", 0, 4, 1.40, List.filled_by(4, _ => 30 + rng.below(31))),
+    page_at("text", 1, 0, 1.40, List.filled_by(4, _ => 10 + rng.below(11))),
+    page_at("shoes", 1, 4, 1.40, List.filled_by(4, _ => 30 + rng.below(31))),
+  ])
+
+  var press = Press(Blade(8, 200), Rollers(8, 10, seed), 30)
+  press.preset(Job("june", 400, layout))
+  expect press.run(3000).last() == :filled
 }
 
 fn press_with(layout: Layout, ordered: job.SheetCount) -> Press {
