@@ -8,9 +8,11 @@ const max_density = 3.0
 
 pub fn to_float(density: Density) -> F64 { F64(density.units) / 100.0 }
 
+pub fn density_of(film: F64) -> F64 { max_density * (1.0 - (-film).exp()) }
+
 // Returns what a densitometer reads from this film.
 pub fn reading(film: F64) -> Density {
-  hundredths = 100.0 * max_density * (1.0 - (-film).exp())
+  hundredths = 100.0 * density_of(film)
   Density.units(hundredths.round().to_int() else panic("a film's thickness is finite"))
 }
 

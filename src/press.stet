@@ -1,5 +1,6 @@
 // The press as a whole: its keys, its rollers, the job that's on it, and the loop that corrects it.
 import ./blade { Blade, has_moved, has_same_locks, keeps_locked_keys, Opening }
+import ./estimate
 import ./ink { Density }
 import ./job { Job }
 import ./layout { is_within_tolerance, Layout }
@@ -184,7 +185,7 @@ fn Press.correct(edit self, sample: Sheet) -> Event? {
 }
 
 fn plan_correction(take blade: Blade, layout: Layout, sample: Sheet) -> Forecast {
-  film = planner.adjust(edit blade, layout, sample.film())
+  film = planner.adjust(edit blade, layout, estimate.film(blade, layout, sample.densities))
   Forecast { blade, densities: ink.readings(film) }
 }
 

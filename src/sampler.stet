@@ -8,11 +8,6 @@ pub type Delay = Int where 1 <= it <= 100
 // A job's sheets are numbered from 1. There's a density for each strip.
 pub data Sheet { number: Size, densities: List<Density> }
 
-// Works back from the readings to the film that printed them.
-pub fn Sheet.film(self) -> List<F64> {
-  @densities.map(density => ink.film_for(ink.to_float(density)))
-}
-
 pub type Sampler {
   pub readonly delay: Delay,
   pub readonly changed_at: Size = 0,     // How many sheets were printed before the last change.
