@@ -13,6 +13,7 @@
 4. Only sheets within tolerance count toward my order. Every other sheet is reported as waste, and no more are printed once the order is filled.
 5. If two of my pages share a strip and no color suits both, I'm told which, and I'm never told so when one does.
 6. A job that can't be printed stops, and doesn't waste paper without end.
+7. On an unworn press, where the blade, the locks and the keys' travel leave room, my job isn't reported as a miss or left unfilled merely because a strip accepts only one density.
 
 ## Other rules that a user would notice
 - Any refused request, other than `ERR busy`, discards that connection's draft. So a pipelined `PRESET` can't start a job with a page missing.
@@ -20,6 +21,7 @@
 - The keys are left alone while samples are within tolerance, even if they're off the target.
 - A key that's set by hand will be corrected like any other, unless it's locked.
 - Where pages clash, the press aims halfway between their limits. Every such sheet is waste.
+- Where no setting suits every strip, a strip that's stricter than ± 0.05 pulls on its neighbors no harder than one of ± 0.05. A looser strip gives way first, and may be the one that's reported as a miss.
 - After `stalled` or `gave_up`, another `RUN` tries again, and wastes more sheets if nothing has changed.
 - Locks, openings and the ink on the rollers carry over from one job to the next. The rollers are clean when the server starts.
 - Every strip is measured, even a blank one, as if the sheet had a color bar. Measuring a sample doesn't spoil it.
