@@ -1,4 +1,6 @@
 fn blade_with(openings: [Opening], bend: Bend) -> Blade {
+  require every i in 1..openings.size { (openings[i] - openings[i - 1]).abs() <= bend }
+
   Blade { keys: openings.map(opening => Key { opening }), bend }
 }
 
