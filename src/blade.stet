@@ -32,6 +32,23 @@ pub spec fn has_moved(before: [Key], after: [Key]) -> Bool {
   after.size != before.size or any i in 0..before.size { after[i].opening != before[i].opening }
 }
 
+// Only that key's lock may differ, and it's now as was asked.
+pub spec fn sets_one_lock(before: [Key], after: [Key], key: Size, is_locked: Bool) -> Bool {
+  after.size == before.size and every i in 0..before.size {
+    after[i].opening == before[i].opening
+      and after[i].is_locked == if i == key { is_locked } else { before[i].is_locked }
+  }
+}
+
+// The blade can bend far enough to reach that opening from every locked key.
+pub spec fn can_reach(blade: Blade, key: Size, opening: Opening) -> Bool {
+  key < blade.keys.size and every i, each in blade.keys {
+    if each.is_locked {
+      (each.opening - opening).abs() <= (i - key).abs() * blade.bend
+    }
+  }
+}
+
 // Every key starts shut and unlocked.
 pub fn Blade.new(key_count: KeyCount, bend: Bend) -> Blade {
   Blade { keys: List.filled(key_count, Key {}), bend }
@@ -65,6 +82,7 @@ pub fn Blade.set_lock(edit self, key: Size, is_locked: Bool) {
 
 // Sets one key by hand. The blade drags the others along, no further than it has to.
 pub fn Blade.set(edit self, key: Size, opening: Opening) {
+  claim succeeds == can_reach(old self, key, opening)
   claim if succeeds { key < @keys.size and @keys[key].opening == opening }
   claim if fails { @keys == old @keys }
   claim has_same_locks(old @keys, @keys)

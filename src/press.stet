@@ -1,5 +1,7 @@
 // The press as a whole: its keys, its rollers, the job that's on it, and the loop that corrects it.
-import ./blade { Blade, has_moved, has_same_locks, keeps_locked_keys, Opening }
+import ./blade {
+  Blade, can_reach, has_moved, has_same_locks, keeps_locked_keys, Opening, sets_one_lock,
+}
 import ./estimate
 import ./ink { Density }
 import ./job { Job }
@@ -54,12 +56,23 @@ pub fn Press.printed(self) -> Size { @last_sheet?.number else 0 }
 // ## Keys
 
 pub fn Press.set_key(edit self, key: Size, opening: Opening) {
+  // A key goes where it's told, unless a lock is in the way.
+  claim succeeds == can_reach(old @blade, key, opening)
+  claim if succeeds { @blade.keys[key].opening == opening } else { identical(self, old self) }
+
   before = copy @blade.keys
   @blade.set(key, opening)
   if @blade.keys != before { @sampler.note_change(@printed()) }
 }
 
-pub fn Press.set_lock(edit self, key: Size, is_locked: Bool) { @blade.set_lock(key, is_locked) }
+pub fn Press.set_lock(edit self, key: Size, is_locked: Bool) {
+  // Any key can be locked or freed, and nothing else changes.
+  claim succeeds == (key < old @blade.keys.size)
+  claim sets_one_lock(old @blade.keys, @blade.keys, key, is_locked)
+  claim identical(self, Press { ..old self, blade: @blade })
+
+  @blade.set_lock(key, is_locked)
+}
 
 // ## Jobs
 
