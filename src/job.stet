@@ -17,6 +17,10 @@ pub type Job {
   // Only `count` changes the counts.
   claim every method except [count] { @good == old @good and @wasted == old @wasted }
 
+pub spec fn has_same_order(before: Job, after: Job) -> Bool {
+  after.name == before.name and after.ordered == before.ordered
+}
+
 pub fn Job.new(name: Name, ordered: SheetCount, take layout: Layout) -> Job {
   Job { name, ordered, layout }
 }

@@ -12,6 +12,10 @@ pub type Layout {
   pub readonly pages: List<Page> = [],
 }
   claim every page in @pages { page.first_strip + page.coverage.size <= @strip_count }
+  // A name stands for one page.
+  claim every i in 0..@pages.size {
+    every j in 0..i { @pages[j].name != @pages[i].name }
+  }
 
 pub fn Layout.new(strip_count: KeyCount, row_count: RowCount) -> Layout {
   Layout { strip_count, row_count }
@@ -27,7 +31,30 @@ pub fn Layout.add(edit self, take page: Page) {
   @pages.push(page)
 }
 
+pub spec fn Layout.has_page(self, name: Name) -> Bool {
+  any page in @pages { page.name == name }
+}
+
+// The page with that name has the new color, and all else is as it was.
+pub spec fn is_retargeted(
+  before: Layout,
+  after: Layout,
+  name: Name,
+  target: Target,
+  tolerance: Tolerance,
+) -> Bool {
+  after.strip_count == before.strip_count
+    and after.row_count == before.row_count
+    and after.pages.size == before.pages.size
+    and every i, page in before.pages {
+      after.pages[i] == if page.name == name { Page { ..page, target, tolerance } } else { page }
+    }
+}
+
 pub fn Layout.retarget(edit self, name: Name, target: Target, tolerance: Tolerance) {
+  claim succeeds == (old self).has_page(name)
+  claim is_retargeted(old self, self, name, target, tolerance)
+
   edit page = @pages.first_where(page => page.name == name) else fail Refusal.no_such_page
   page.target = target
   page.tolerance = tolerance

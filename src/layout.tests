@@ -33,6 +33,13 @@ test "the shortfall counts only what's outside a window" {
   expect photo_over_text().shortfall([1.53, 1.42, 1.30, 2.99]) == 0.08
 }
 
+test "a new target changes only the page that it names" {
+  var layout = photo_over_text()
+  layout.retarget("text", 1.30, 0.20)
+  expect layout.retarget("cover", 1.00, 0.00) fails :no_such_page
+  expect layout.pages.map(page => (page.target, page.tolerance)) == [(1.45, 0.05), (1.30, 0.20)]
+}
+
 test "a page needs its own name and its own place on the sheet" {
   var layout = photo_over_text()
   expect layout.add(page_at("ad", 2, 0, 1.40, [10])) fails :off_sheet

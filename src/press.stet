@@ -4,8 +4,8 @@ import ./blade {
 }
 import ./estimate
 import ./ink { Density }
-import ./job { Job }
-import ./layout { is_within_tolerance, Layout }
+import ./job { has_same_order, Job }
+import ./layout { is_retargeted, is_within_tolerance, Layout }
 import ./misses { Forecast }
 import ./page { Name, Target, Tolerance }
 import ./planner
@@ -102,6 +102,19 @@ pub fn Press.preset(edit self, take job: Job) {
 
 // A new target takes effect with the next sheet. No key moves until a sample is judged by it.
 pub fn Press.retarget(edit self, name: Name, page: Name, target: Target, tolerance: Tolerance) {
+  // Any page of the job can be given a new color. That changes no other page, count or key.
+  claim succeeds == (old @job is some(job) and job.name == name and job.layout.has_page(page))
+  claim if succeeds {
+    old @job is some(before)
+      and @job is some(after)
+      and is_retargeted(before.layout, after.layout, page, target, tolerance)
+      and has_same_order(before, after)
+      and (after.good, after.wasted) == (before.good, before.wasted)
+      and identical(self, Press { ..old self, job: @job, sampler: @sampler })
+  } else {
+    identical(self, old self)
+  }
+
   claim if succeeds { @sampler.in_hand is none }
 
   edit job = @job else fail Refusal.no_such_job
