@@ -26,7 +26,20 @@ pub type Press {
   rollers: Rollers,
   coverage: List<F64> = [],                // The job's coverage, which every sheet needs.
   pub readonly fruitless_waste: Size = 0,  // Sheets wasted since the last good sample or stop.
+
+  // Every sheet of the job so far. Only proofs see this, so it takes no memory.
+  pub readonly history: ProofOnly<List<Sheet>> = proof_only([]),
 }
+  claim @history.size == @printed() and @last_sheet == @history.last()
+
+  // Every sheet that has been printed is counted once, as good or as waste.
+  claim if @job is some(job) { job.good + job.wasted == @printed() }
+
+  // Only sheets within tolerance count toward the order, whichever method prints them.
+  claim every method except [preset, retarget, cancel] {
+    if old @job is not none { has_counted_sheets(old self, self) }
+  }
+
   // The blade's limit is the one that the press was built with.
   claim every method { @blade.bend == old @blade.bend }
 
@@ -84,6 +97,8 @@ pub fn Press.job_named(self, name: Name) -> read Job {
 
 // Puts a job's plates on the press, and presets the keys from its layout.
 pub fn Press.preset(edit self, take job: Job) {
+  require job.good == 0 and job.wasted == 0
+
   claim if succeeds {
     @sampler.changed_at == 0 and @sampler.in_hand is none and @printed() == 0
   }
@@ -96,6 +111,7 @@ pub fn Press.preset(edit self, take job: Job) {
   @job = job
   @job_number += 1
   @last_sheet = none
+  @history = proof_only([])
   @fruitless_waste = 0
   @sampler = Sampler(@sampler.delay)
 }
@@ -125,6 +141,9 @@ pub fn Press.retarget(edit self, name: Name, page: Name, target: Target, toleran
 
 // Takes a job off the press, and returns it with its final counts.
 pub fn Press.cancel(edit self, name: Name) -> Job {
+  claim succeeds == (old @job is some(job) and job.name == name)
+  claim if succeeds { result == old @job and @job is none } else { identical(self, old self) }
+
   job = copy @job_named(name)
   @job = none
   job
@@ -138,8 +157,31 @@ pub type Event =
   | stalled  // The color is out of tolerance, and no move of the keys would help.
   | gave_up  // Too many sheets were wasted without a good sample.
 
+// The same job is on the press, with some more sheets printed. Its good sheets have grown by just
+// those that were within tolerance.
+spec fn has_counted_sheets(before: Press, after: Press) -> Bool {
+  before.job is some(was)
+    and after.job is some(now)
+    and has_same_order(was, now)
+    and now.layout == was.layout
+    and before.history.size <= after.history.size
+    and after.history[..before.history.size] == before.history
+    and now.good - was.good == good_among(after.history[before.history.size..], was.layout)
+}
+
+spec fn good_among(sheets: [Sheet], layout: Layout) -> Int {
+  sheets.count(sheet => is_within_tolerance(layout.pages, sheet.densities))
+}
+
 // Prints up to `limit` sheets of the job, but stops at the first event.
 pub fn Press.print(edit self, limit: Size) -> Event? {
+  require @job is not none
+
+  // It prints no more than it's asked to, and no fewer without saying why.
+  claim @printed() <= old @printed() + limit
+  claim if result is none { @printed() == old @printed() + limit }
+  claim (result == :filled) == @is_filled()
+
   // The keys only move for a sample that was printed after the last change took effect.
   claim if has_moved(old @blade.keys, @blade.keys) {
     result is some(:corrected(sample, _)) and sample > old @sampler.changed_at + settle_sheets
@@ -149,7 +191,9 @@ pub fn Press.print(edit self, limit: Size) -> Event? {
   claim if old @is_filled() { result == :filled and @printed() == old @printed() }
 
   if @is_filled() { return :filled }
-  for _ in 0..limit {
+  for done in 0..limit {
+    invariant has_counted_sheets(old self, self) and @printed() == old @printed() + done
+    invariant not @is_filled()
     invariant @blade == old @blade and @sampler.changed_at == old @sampler.changed_at
 
     sheet = @print_sheet()
@@ -188,6 +232,7 @@ fn Press.print_sheet(edit self) -> Sheet {
   job.count(sheet.densities)
   if job.wasted > wasted_before { @fruitless_waste += 1 }
   @last_sheet = sheet
+  @history = proof_only(@history + [sheet])
   sheet
 }
 

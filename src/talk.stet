@@ -112,6 +112,10 @@ fn run(edit connection: listener.Connection, name: Name, sheets: SheetCount) -> 
 data Batch { printed: Size, last_sheet: Size, event: Event?, counts: Text }
 
 fn print_batch(edit press: Press, job_number: Size, limit: Size) -> Batch {
+  // A RUN is told how many sheets were printed, and they're no more than it has left.
+  claim if succeeds { result.printed == press.printed() - old press.printed() }
+  claim if succeeds { result.printed <= limit }
+
   // Another client may have canceled the job, and even put on a new one with the same name.
   if press.job is none or press.job_number != job_number { fail Refusal.no_such_job }
 
