@@ -27,8 +27,9 @@ pub type Press {
   coverage: List<F64> = [],                // The job's coverage, which every sheet needs.
   pub readonly fruitless_waste: Size = 0,  // Sheets wasted since the last good sample or stop.
 
-  // Every sheet of the job so far. Only proofs see this, so it takes no memory.
-  pub readonly history: ProofOnly<List<Sheet>> = proof_only([]),
+  // Only proofs see these, so they take no memory. Each starts again with a new job.
+  history: ProofOnly<List<Sheet>> = proof_only([]),  // Every sheet so far.
+  retargeted_at: ProofOnly<Size> = proof_only(0),  // How many were printed before the last TARGET.
 }
   claim @history.size == @printed() and @last_sheet == @history.last()
 
@@ -56,6 +57,19 @@ pub type Press {
   claim every method except [preset] {
     @sampler.changed_at == old @sampler.changed_at or @sampler.changed_at == @printed()
   }
+
+  // A change to any page is noted too, and no sample from before it stays in hand.
+  claim every method except [preset, cancel] {
+    @retargeted_at == @printed()
+      or (@retargeted_at == old @retargeted_at and @job?.layout == (old @job)?.layout)
+  }
+  claim @retargeted_at <= @printed()
+  claim if @sampler.in_hand is some(sample) { @is_since_last_target(sample) }
+
+// This is one of the job's sheets, just as it was printed, and no target has changed since.
+spec fn Press.is_since_last_target(self, sheet: Sheet) -> Bool {
+  @retargeted_at < sheet.number <= @history.size and sheet == @history[sheet.number - 1]
+}
 
 pub fn Press.new(take blade: Blade, take rollers: Rollers, delay: Delay) -> Press {
   require rollers.film.size == blade.keys.size
@@ -99,8 +113,12 @@ pub fn Press.job_named(self, name: Name) -> read Job {
 pub fn Press.preset(edit self, take job: Job) {
   require job.good == 0 and job.wasted == 0
 
+  // A job with pages is accepted whenever the press is free.
+  claim succeeds == (not job.layout.pages.is_empty() and (old @job is none or old @is_filled()))
   claim if succeeds {
-    @sampler.changed_at == 0 and @sampler.in_hand is none and @printed() == 0
+    @job == job and @sampler.changed_at == 0 and @sampler.in_hand is none and @printed() == 0
+  } else {
+    identical(self, old self)
   }
 
   if job.layout.pages.is_empty() { fail Refusal.no_pages }
@@ -112,6 +130,7 @@ pub fn Press.preset(edit self, take job: Job) {
   @job_number += 1
   @last_sheet = none
   @history = proof_only([])
+  @retargeted_at = proof_only(0)
   @fruitless_waste = 0
   @sampler = Sampler(@sampler.delay)
 }
@@ -126,7 +145,8 @@ pub fn Press.retarget(edit self, name: Name, page: Name, target: Target, toleran
       and is_retargeted(before.layout, after.layout, page, target, tolerance)
       and has_same_order(before, after)
       and (after.good, after.wasted) == (before.good, before.wasted)
-      and identical(self, Press { ..old self, job: @job, sampler: @sampler })
+      and @blade == old @blade
+      and @history == old @history
   } else {
     identical(self, old self)
   }
@@ -137,6 +157,7 @@ pub fn Press.retarget(edit self, name: Name, page: Name, target: Target, toleran
   if job.name != name { fail Refusal.no_such_job }
   job.retarget(page, target, tolerance)
   @sampler.drop_sample_in_hand()
+  @retargeted_at = proof_only(@printed())
 }
 
 // Takes a job off the press, and returns it with its final counts.
@@ -187,13 +208,22 @@ pub fn Press.print(edit self, limit: Size) -> Event? {
     result is some(:corrected(sample, _)) and sample > old @sampler.changed_at + settle_sheets
   }
 
+  // That sample was printed after the last new target, and was out of tolerance. The new openings
+  // are worked out from it, and from no other sheet.
+  claim if result is some(:corrected(sample, _)) {
+    old @retargeted_at < sample <= @history.size - @sampler.delay
+      and @job is some(job)
+      and not is_within_tolerance(job.layout.pages, @history[sample - 1].densities)
+      and @blade == plan_correction(old @blade, job.layout, @history[sample - 1]).blade
+  }
+
   // Nothing is printed for an order that has been filled.
   claim if old @is_filled() { result == :filled and @printed() == old @printed() }
 
   if @is_filled() { return :filled }
   for done in 0..limit {
     invariant has_counted_sheets(old self, self) and @printed() == old @printed() + done
-    invariant not @is_filled()
+    invariant not @is_filled() and @retargeted_at == old @retargeted_at
     invariant @blade == old @blade and @sampler.changed_at == old @sampler.changed_at
 
     sheet = @print_sheet()
