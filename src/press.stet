@@ -17,6 +17,10 @@ import ./sampler { Delay, Sampler, Sheet }
 // that's time for seven corrections.
 const max_fruitless_waste = 2_000
 
+// So it stops before it has wasted more than this many in a row. That's a promise to the user, and
+// isn't worked out from the code's limits. A good sample can be 100 sheets old when it arrives.
+const max_wasted_in_a_row = 2_100
+
 pub type Press {
   pub readonly blade: Blade,
   pub readonly job: Job? = none,
@@ -30,6 +34,7 @@ pub type Press {
   // Only proofs see these, so they take no memory. Each starts again with a new job.
   history: ProofOnly<List<Sheet>> = proof_only([]),  // Every sheet so far.
   retargeted_at: ProofOnly<Size> = proof_only(0),  // How many were printed before the last TARGET.
+  wasted_in_a_row: ProofOnly<Size> = proof_only(0),  // Sheets since the last good one or stop.
 }
   claim @history.size == @printed() and @last_sheet == @history.last()
 
@@ -65,6 +70,26 @@ pub type Press {
   }
   claim @retargeted_at <= @printed()
   claim if @sampler.in_hand is some(sample) { @is_since_last_target(sample) }
+
+  // The press stops before it wastes too much, and nothing that's done between sheets puts that
+  // off.
+  claim @wasted_in_a_row < max_wasted_in_a_row
+  claim every method except [preset] {
+    if @printed() == old @printed() { @wasted_in_a_row == old @wasted_in_a_row }
+  }
+  claim @is_keeping_track_of_waste()
+
+// The press's own count of waste is never behind by more than the time that a sample takes.
+spec fn Press.is_keeping_track_of_waste(self) -> Bool {
+  @fruitless_waste < max_fruitless_waste
+    and @wasted_in_a_row <= @fruitless_waste + @sampler.delay
+    and if @job is some(job) and not job.is_filled() and @sampler.in_hand is some(sample) {
+      @printed() - sample.number < @sampler.delay
+        and if is_within_tolerance(job.layout.pages, sample.densities) {
+          @wasted_in_a_row <= @printed() - sample.number
+        }
+    }
+}
 
 // This is one of the job's sheets, just as it was printed, and no target has changed since.
 spec fn Press.is_since_last_target(self, sheet: Sheet) -> Bool {
@@ -131,6 +156,7 @@ pub fn Press.preset(edit self, take job: Job) {
   @last_sheet = none
   @history = proof_only([])
   @retargeted_at = proof_only(0)
+  @wasted_in_a_row = proof_only(0)
   @fruitless_waste = 0
   @sampler = Sampler(@sampler.delay)
 }
@@ -194,6 +220,20 @@ spec fn good_among(sheets: [Sheet], layout: Layout) -> Int {
   sheets.count(sheet => is_within_tolerance(layout.pages, sheet.densities))
 }
 
+// Each good sheet excuses one stretch of waste. Any more is carried forward in `wasted_in_a_row`,
+// unless the press stops. So the bound adds up over any number of calls.
+spec fn has_bounded_waste(before: Press, after: Press, event: Event?) -> Bool {
+  before.job is some(was)
+    and after.job is some(now)
+    and before.wasted_in_a_row + now.wasted - was.wasted
+      <= max_wasted_in_a_row * (now.good - was.good)
+        + if event is some(:stalled | :gave_up) {
+          max_wasted_in_a_row
+        } else {
+          after.wasted_in_a_row
+        }
+}
+
 // Prints up to `limit` sheets of the job, but stops at the first event.
 pub fn Press.print(edit self, limit: Size) -> Event? {
   require @job is not none
@@ -202,6 +242,10 @@ pub fn Press.print(edit self, limit: Size) -> Event? {
   claim @printed() <= old @printed() + limit
   claim if result is none { @printed() == old @printed() + limit }
   claim (result == :filled) == @is_filled()
+
+  // No job wastes paper without end.
+  claim has_bounded_waste(old self, self, result)
+  claim terminates
 
   // The keys only move for a sample that was printed after the last change took effect.
   claim if has_moved(old @blade.keys, @blade.keys) {
@@ -225,26 +269,18 @@ pub fn Press.print(edit self, limit: Size) -> Event? {
     invariant has_counted_sheets(old self, self) and @printed() == old @printed() + done
     invariant not @is_filled() and @retargeted_at == old @retargeted_at
     invariant @blade == old @blade and @sampler.changed_at == old @sampler.changed_at
+    invariant has_bounded_waste(old self, self, none)
 
-    sheet = @print_sheet()
-    if @is_filled() { return :filled }
-    sample = @sampler.observe(sheet)
-    if @fruitless_waste >= max_fruitless_waste { return @stop(:gave_up) }
-    if sample is some(usable) and @correct(usable) is some(event) { return event }
+    if @print_sheet() is some(event) { return event }
   }
 
   none
 }
 
-// The next RUN tries again.
-fn Press.stop(edit self, reason: Event) -> Event {
-  @fruitless_waste = 0
-  reason
-}
-
 fn Press.is_filled(self) -> Bool { @job is some(job) and job.is_filled() }
 
-fn Press.print_sheet(edit self) -> Sheet {
+// Prints one sheet, and acts on any sample whose result comes back with it.
+fn Press.print_sheet(edit self) -> Event? {
   // The sheet that's counted is the one that was printed.
   claim old @job is some(before)
     and @job is some(after)
@@ -260,15 +296,34 @@ fn Press.print_sheet(edit self) -> Sheet {
   edit job = @job else panic("there's a job to print")
   wasted_before = job.wasted
   job.count(sheet.densities)
-  if job.wasted > wasted_before { @fruitless_waste += 1 }
+  is_waste = job.wasted > wasted_before
+  if is_waste { @fruitless_waste += 1 }
   @last_sheet = sheet
   @history = proof_only(@history + [sheet])
-  sheet
+  @wasted_in_a_row = proof_only(if is_waste { @wasted_in_a_row + 1 } else { 0 })
+  if job.is_filled() { return :filled }
+
+  sample = @sampler.observe(sheet)
+  event: Event? = if @fruitless_waste >= max_fruitless_waste {
+    :gave_up
+  } else {
+    @correct(try sample)
+  }
+
+  if event is some(:stalled | :gave_up) {  // The next RUN tries again.
+    @fruitless_waste = 0
+    @wasted_in_a_row = proof_only(0)
+  }
+
+  event
 }
 
 // Moves the keys to make up for what a sample shows. They're left alone while the color is good.
 fn Press.correct(edit self, sample: Sheet) -> Event? {
   proved require sample.number > @sampler.changed_at + settle_sheets
+  proved require if @job is some(job) and is_within_tolerance(job.layout.pages, sample.densities) {
+    @wasted_in_a_row <= @sampler.delay
+  }
 
   job = @job else panic("there's a job to correct")
   if job.layout.accepts(sample.densities) {
@@ -277,7 +332,7 @@ fn Press.correct(edit self, sample: Sheet) -> Event? {
   }
 
   plan = plan_correction(@blade, job.layout, sample)
-  if not is_worth_trying(job.layout, sample.densities, plan.densities) { return @stop(:stalled) }
+  if not is_worth_trying(job.layout, sample.densities, plan.densities) { return :stalled }
 
   keys_moved = plan.blade.keys_moved_since(@blade)
   @blade = plan.blade

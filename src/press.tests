@@ -2,7 +2,7 @@ import random
 import ./blade { Bend }
 import ./page { Page }
 import ./rollers { Wear }
-import ./samples { exacting_job, layout_of, page_at, printable_layout, RoomyBend }
+import ./samples { careless_job, exacting_job, layout_of, page_at, printable_layout, RoomyBend }
 
 // Prints until the order is filled or `limit` sheets are gone, and returns what happened.
 fn Press.run(edit self, limit: Size) -> List<Event> {
@@ -96,6 +96,36 @@ test "the press gives up if someone keeps it from ever taking a sample" {
   for round in 1..=20 {
     press.set_key(0, round)
     expect press.run(100) == if round < 20 { [] } else { [:gave_up] }
+  }
+}
+
+test "the press gives up if its target keeps changing before a sample comes back" {
+  var press = press_with(layout_of(1, 1, [page_at("photo", 0, 0, 1.40, [50])]), 100)
+  for round in 1..=100 {
+    press.retarget("june", "photo", Density.units(200 + round % 2), 0.05)
+    expect press.run(20) == if round < 100 { [] } else { [:gave_up] }
+  }
+}
+
+type FewKeys = Int where 1 <= it <= 12
+
+test "any job that's left alone is filled or stops, and so is each new try" (
+  seed: u32,
+  key_count: FewKeys,
+  bend: Bend,
+  wear: Wear,
+  delay: Delay,
+) {
+  (blade, layout) = careless_job(key_count, bend, Int(seed))
+  var press = Press(blade, Rollers(key_count, wear, Int(seed)), delay)
+  press.preset(Job("june", 500, layout))
+  for _ in 0..2 {
+    before = copy press.job_named("june")
+    expect press.run(10_000).last() is some(:filled | :stalled | :gave_up)
+
+    // The proof would allow a long stretch of waste after every good sheet. This allows only one.
+    after = press.job_named("june")
+    expect after.wasted - before.wasted <= if after.good == before.good { 2_100 } else { 4_200 }
   }
 }
 

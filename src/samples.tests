@@ -1,6 +1,6 @@
 // Pages and layouts for the other modules' tests.
 import random
-import ./blade { Blade, KeyCount }
+import ./blade { Bend, Blade, KeyCount }
 import ./ink { Density }
 import ./layout { Layout, RowCount }
 import ./page { Name, Page, Percent, Target, Tolerance }
@@ -92,4 +92,33 @@ fn colors_that_accept(density: Density, edit rng: random.Rng) -> [(Target, Toler
     2 => [(near, 0.05); 2]
     else => [(near, 0.30); 2]
   }
+}
+
+// Makes a job with no regard to whether it can be printed, and a blade with some keys locked at
+// random. Pages vary in width, and may have gutters between them. On some sheets their colors are
+// close, and on others they're anywhere.
+pub fn careless_job(key_count: KeyCount, bend: Bend, seed: Int) -> (Blade, Layout) {
+  var rng = random.new(seed), blade = Blade(key_count, bend)
+  for _ in 0..rng.below(3) {
+    key = rng.below(key_count)
+    blade.set(key, rng.below(1001)) catch _ {}  // An earlier lock may refuse it.
+    blade.set_lock(key, true)
+  }
+
+  (middle, spread) = (rng.below(251), [0, 3, 10, 40, 250][rng.below(5)])
+  var sheet = Layout(key_count, 1 + rng.below(3))
+  for row in 0..sheet.row_count {
+    var strip = rng.below(min(key_count, 3))
+    while strip < key_count {
+      width = 1 + rng.below(min(key_count - strip, 4))
+      target = Density.units((middle + rng.below(2 * spread + 1) - spread).clamp(0, 250))
+      coverage: List<Percent> =
+        List.filled_by(width, _ => [0, 1, 100, 1 + rng.below(100)][min(rng.below(12), 3)])
+      page = page_at("p{row}-{strip}", row, strip, target, coverage)
+      sheet.add(Page { ..page, tolerance: Density.units([0, 1, 5, 5, 10, 40][rng.below(6)]) })
+      strip += width + [0, 0, 0, 1, 2, rng.below(key_count)][rng.below(6)]
+    }
+  }
+
+  (blade, sheet)
 }
