@@ -10,7 +10,7 @@ pub data Forecast { blade: Blade, densities: List<Density> }
 
 pub type Cause =
   | locked  // The strip's key is locked.
-  | limit   // Its key is fully open.
+  | limit   // Its key is fully open, or is the press's only key and has no opening that suits.
   | blade   // The blade can't bend further to let its key move.
   | bleed   // Too much ink passes between it and the strips beside it.
 
@@ -51,7 +51,7 @@ pub fn find(layout: Layout, forecast: Forecast) -> List<Miss> {
 fn cause_at(blade: Blade, strip: Size, is_light: Bool) -> Cause {
   key = blade.keys[strip]
   if key.is_locked { return :locked }
-  if is_light and key.opening == fully_open { return :limit }
+  if blade.keys.size == 1 or (is_light and key.opening == fully_open) { return :limit }
   if not is_light and key.opening == 0 { return :bleed }
 
   var trial = copy blade

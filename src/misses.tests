@@ -1,5 +1,9 @@
+import ./blade { Bend }
+import ./job { Job }
 import ./planner
-import ./samples { layout_of, page_at }
+import ./press { Press }
+import ./rollers { Rollers }
+import ./samples { careless_job, layout_of, page_at, settled_film }
 
 fn misses_after_preset(take blade: Blade, pages: [Page]) -> List<Miss> {
   layout = layout_of(blade.key_count(), 2, pages)
@@ -58,4 +62,106 @@ test "a strip that can't be saved doesn't take the pages beside it along" {
 test "pages that clash aren't also reported as misses" {
   pages = [page_at("photo", 0, 0, 1.60, [80]), page_at("text", 1, 0, 1.20, [10])]
   expect misses_after_preset(Blade(1, 200), pages) == []
+}
+
+test "bleed isn't blamed on a press with one key, whose steps skip a pale density" {
+  page = Page { ..page_at("mist", 0, 0, 0.02, [1]), tolerance: 0.00 }
+  expect misses_after_preset(Blade(1, 200), [page]).map(miss => miss.cause) == [:limit]
+}
+
+// ## Trying a report on the rollers
+
+// Sets an unworn press as a forecast says, and prints on it. The checks go by what comes out, and
+// by what README.md says of a `miss` line.
+type Trial { layout: Layout, blade: Blade, film: List<F64> }
+
+fn Trial.new(take layout: Layout, take blade: Blade) -> Trial {
+  film = settled_film(Rollers(blade.key_count(), 0, 1), blade.openings(), layout)
+  Trial { layout, blade, film }
+}
+
+// Returns how much darker than its target the page comes out in that strip.
+fn Trial.error(self, page: Page, strip: Size) -> F64 {
+  ink.density_of(@film[strip]) - ink.to_float(page.target)
+}
+
+fn is_out(page: Page, strip: Size, density: Density) -> Bool {
+  page.has_ink_in(strip) and (density - page.target).abs() > page.tolerance
+}
+
+fn Trial.has_color_for(self, strip: Size, density: Density) -> Bool {
+  not @layout.pages.any(page => is_out(page, strip, density))
+}
+
+fn Trial.expect_pages(self, found: [Miss], densities: [Density]) {
+  var expected = List<(Text, Size, Bool)>()
+  for strip, density in densities {
+    expect (ink.density_of(@film[strip]) - ink.to_float(density)).abs() < 0.01
+    is_clash = every units in 0..300 { not @has_color_for(strip, Density.units(units)) }
+    for page in @layout.pages {
+      if is_clash or not is_out(page, strip, density) { continue }
+      expected.push((page.name, strip, density < page.target))
+    }
+  }
+
+  expect found.map(miss => (miss.page, miss.strip, miss.is_light)) == expected
+}
+
+fn Trial.expect_cause(self, miss: Miss) {
+  (key, step) = (@blade.keys[miss.strip], if miss.is_light { 1 } else { -1 })
+  is_held = any i, other in @blade.keys {
+    (i - miss.strip).abs() == 1 and (key.opening + step - other.opening).abs() > @blade.bend
+  }
+
+  expect key.is_locked == (miss.cause is :locked)
+  match miss.cause {
+    :locked => {}
+    :limit => if @blade.keys.size == 1 {
+      for opening in 0..=1000 {
+        density = ink.reading(rollers.steady_film([opening], @layout.coverage())[0])
+        expect not @has_color_for(0, density)
+      }
+    } else {
+      expect miss.is_light and key.opening == 1000
+    }
+    :blade => expect is_held
+    :bleed => if key.opening + step < 0 {
+      expect @blade.keys.any(other => other.opening > 0)
+    } else {
+      // The key is free to move, but its ink would take another strip further from a target.
+      expect not is_held and key.opening + step <= 1000
+      expect any strip in 0..@film.size {
+        strip != miss.strip and @layout.pages.any(page => {
+          page.has_ink_in(strip) and F64(step) * @error(page, strip) > -0.005
+        })
+      }
+    }
+  }
+}
+
+fn expect_true_report(press: Press) {
+  (layout, forecast) = (press.job_named("june").layout, press.forecast("june"))
+  (trial, found) = (Trial(layout, forecast.blade), find(layout, forecast))
+  trial.expect_pages(found, forecast.densities)
+  for miss in found { trial.expect_cause(miss) }
+}
+
+// Checks the report from the layout alone, and then the one from a sample.
+fn expect_true_reports(key_count: SomeKeys, bend: Bend, seed: Int) {
+  (blade, layout) = careless_job(key_count, bend, seed)
+  var press = Press(blade, Rollers(key_count, 0, 1), 30)
+  press.preset(Job("june", 1000, layout))
+  expect_true_report(press)
+  _ = press.print(181)
+  expect_true_report(press)
+}
+
+type SomeKeys = Int where 1 <= it <= 24
+
+test "on any job, the misses are the pages that come out wrong, and each cause holds" (
+  key_count: SomeKeys,
+  bend: Bend,
+  seed: u32,
+) {
+  expect_true_reports(key_count, bend, Int(seed))
 }

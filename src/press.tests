@@ -117,7 +117,7 @@ test "any job that's left alone is filled or stops, and so is each new try" (
   delay: Delay,
 ) {
   (blade, layout) = careless_job(key_count, bend, Int(seed))
-  var press = Press(blade, Rollers(key_count, wear, Int(seed)), delay)
+  var press = Press(blade, Rollers(key_count, wear, Int(seed) + 1), delay)
   press.preset(Job("june", 500, layout))
   for _ in 0..2 {
     before = copy press.job_named("june")

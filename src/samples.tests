@@ -1,6 +1,6 @@
 // Pages and layouts for the other modules' tests.
 import random
-import ./blade { Bend, Blade, KeyCount }
+import ./blade { Bend, Blade, KeyCount, Opening }
 import ./ink { Density }
 import ./layout { Layout, RowCount }
 import ./page { Name, Page, Percent, Target, Tolerance }
@@ -22,6 +22,14 @@ pub fn layout_of(strip_count: KeyCount, row_count: RowCount, pages: [Page]) -> L
   for each in pages { sheet.add(each) }
 
   sheet
+}
+
+// Turns the rollers until the ink has stopped changing.
+pub fn settled_film(take rollers: Rollers, openings: [Opening], layout: Layout) -> List<F64> {
+  coverage = layout.coverage()
+  for _ in 0..300 { rollers.turn(copy openings, coverage) }
+
+  copy rollers.film
 }
 
 // A sheet that was printed with random coverage, at a random setting of the keys.
