@@ -22,6 +22,7 @@
 - A key that's set by hand will be corrected like any other, unless it's locked.
 - Where pages clash, the press aims halfway between their limits. Every such sheet is waste.
 - Where no setting suits every strip, a strip that's stricter than ± 0.05 pulls on its neighbors no harder than one of ± 0.05. A looser strip gives way first, and may be the one that's reported as a miss.
+- A page is named after `against` if it's in the nearest inked strip to either side, and is off the other way by over half its tolerance. It has to be within six strips of the miss, or of a key that the blade would drag along.
 - After `stalled` or `gave_up`, another `RUN` tries again, and wastes more sheets if nothing has changed.
 - Locks, openings and the ink on the rollers carry over from one job to the next. The rollers are clean when the server starts.
 - Every strip is measured, even a blank one, as if the sheet had a color bar. Measuring a sample doesn't spoil it.

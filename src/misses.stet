@@ -5,6 +5,9 @@ import ./ink { Density }
 import ./layout { Layout }
 import ./page { Page }
 
+// Ink that bleeds further than this many strips is too little to show in a reading.
+const bleed_reach = 6
+
 // The best setting of the keys that the planner could find, and the color that it should print.
 pub data Forecast { blade: Blade, densities: List<Density> }
 
@@ -67,6 +70,7 @@ fn pulling_against(layout: Layout, forecast: Forecast, strip: Size, is_light: Bo
   var names = List<Text>()
   for side in [left, right] {
     neighbor = side else continue
+    if not reaches(forecast.blade, strip, is_light, neighbor) { continue }
     for page in layout.pages {
       if page.has_ink_in(neighbor)
           and is_strained(page, forecast.densities[neighbor], not is_light) {
@@ -76,6 +80,16 @@ fn pulling_against(layout: Layout, forecast: Forecast, strip: Size, is_light: Bo
   }
 
   names
+}
+
+// Says whether helping a strip would change another's color, by bleed from its own key or from one
+// that the blade would drag along.
+fn reaches(blade: Blade, strip: Size, is_light: Bool, other: Size) -> Bool {
+  any i, key in blade.keys {
+    lead = blade.keys[strip].opening - key.opening
+    (i - other).abs() <= bleed_reach
+      and (if is_light { lead } else { -lead }) == (i - strip).abs() * blade.bend
+  }
 }
 
 // Says whether a page has used more than half of its tolerance in that direction.

@@ -1,4 +1,4 @@
-import ./blade { Bend }
+import ./blade { Bend, Opening }
 import ./job { Job }
 import ./planner
 import ./press { Press }
@@ -21,6 +21,24 @@ test "a page misses if the blade can't bend enough between it and the next" {
 test "a rival is found across a blank gutter" {
   pages = [page_at("solid", 0, 0, 1.40, [100]), page_at("text", 0, 2, 1.40, [5])]
   expect misses_after_preset(Blade(3, 20), pages).map(miss => miss.rivals) == [["text"]]
+}
+
+// A solid is held back by a lock to its left, and the text is flooded by a lock of its own.
+test "a page across a wide gutter isn't a rival, just because it's off the other way" {
+  var blade = Blade(24, 200)
+  blade.set_lock(0, true)
+  blade.set(23, 400)
+  blade.set_lock(23, true)
+  pages = [page_at("solid", 0, 1, 1.60, [100]), page_at("text", 0, 23, 1.00, [5])]
+  expect misses_after_preset(blade, pages) == [
+    Miss { page: "solid", strip: 1, is_light: true, cause: :blade, rivals: [] },
+    Miss { page: "text", strip: 23, is_light: false, cause: :locked, rivals: [] },
+  ]
+}
+
+test "a rival is found across a wide gutter, if the blade is taut all the way" {
+  pages = [page_at("solid", 0, 0, 1.40, [100]), page_at("text", 0, 15, 1.00, [5])]
+  expect misses_after_preset(Blade(16, each(1..=10)), pages).map(miss => miss.rivals) == [["text"]]
 }
 
 test "a dark page misses if its ink would bleed into a pale one" {
@@ -139,11 +157,56 @@ fn Trial.expect_cause(self, miss: Miss) {
   }
 }
 
+// Returns the film that each strip would gain, as a share of what this one gains, if its key took
+// a step toward the color that it lacks. The blade drags other keys along, locked or not.
+fn Trial.side_effects(self, miss: Miss) -> List<F64> {
+  step = if miss.is_light { 1 } else { -1 }
+  opening = @blade.keys[miss.strip].opening + step
+  moves: List<Opening> = List.filled_by(@film.size, i => {
+    is_dragged = step * (opening - @blade.keys[i].opening) > (i - miss.strip).abs() * @blade.bend
+    if is_dragged { 1 } else { 0 }
+  })
+
+  gains = settled_film(Rollers(@film.size, 0, 1), moves, @layout)
+  gains.map(gain => gain / gains[miss.strip])
+}
+
+fn Trial.has_no_ink_between(self, a: Size, b: Size) -> Bool {
+  every strip in min(a, b) + 1..max(a, b) { not @layout.pages.any(page => page.has_ink_in(strip)) }
+}
+
+fn Trial.expect_rivals(self, miss: Miss) {
+  if miss.cause is :locked | :limit {
+    expect miss.rivals.is_empty()
+    return
+  }
+
+  (shares, direction) = (@side_effects(miss), if miss.is_light { 1.0 } else { -1.0 })
+  for page in @layout.pages {
+    var could_pull = false, must_pull = false
+    for strip, share in shares {
+      if page.name == miss.page or strip == miss.strip or not page.has_ink_in(strip) { continue }
+      if not @has_no_ink_between(strip, miss.strip) { continue }
+
+      // A rival is over halfway to its limit, and helping the miss would take it further. The
+      // margins are for a reading's rounding, and for a share of the ink that's hard to see.
+      strain = direction * @error(page, strip) - ink.to_float(page.tolerance) / 2.0
+      if share > 0.0003 and strain > -0.005 { could_pull = true }
+      if share > 0.003 and strain > 0.01 { must_pull = true }
+    }
+
+    expect if miss.rivals.has(page.name) { could_pull } else { not must_pull }
+  }
+}
+
 fn expect_true_report(press: Press) {
   (layout, forecast) = (press.job_named("june").layout, press.forecast("june"))
   (trial, found) = (Trial(layout, forecast.blade), find(layout, forecast))
   trial.expect_pages(found, forecast.densities)
-  for miss in found { trial.expect_cause(miss) }
+  for miss in found {
+    trial.expect_cause(miss)
+    trial.expect_rivals(miss)
+  }
 }
 
 // Checks the report from the layout alone, and then the one from a sample.
@@ -158,7 +221,7 @@ fn expect_true_reports(key_count: SomeKeys, bend: Bend, seed: Int) {
 
 type SomeKeys = Int where 1 <= it <= 24
 
-test "on any job, the misses are the pages that come out wrong, and each cause holds" (
+test "on any job, the misses are the pages that come out wrong, with true causes and rivals" (
   key_count: SomeKeys,
   bend: Bend,
   seed: u32,
