@@ -1,8 +1,9 @@
 import ./blade { Bend, Opening }
 import ./job { Job }
+import ./page { Target }
 import ./planner
 import ./press { Press }
-import ./rollers { Rollers }
+import ./rollers { Rollers, Wear }
 import ./samples { careless_job, layout_of, page_at, settled_film }
 
 fn misses_after_preset(take blade: Blade, pages: [Page]) -> List<Miss> {
@@ -228,3 +229,41 @@ test "on any job, the misses are the pages that come out wrong, with true causes
 ) {
   expect_true_reports(key_count, bend, Int(seed))
 }
+
+// A sample shows what worn keys give where they are, but not what they'd give elsewhere.
+fn expect_worn_forecast(key_count: SomeKeys, bend: Bend, wear: Wear, seed: Int, target: Target) {
+  (blade, layout) = careless_job(key_count, bend, seed)
+  worn = Rollers(key_count, wear, seed + 1)
+  var press = Press(blade, worn, 1)
+  press.preset(Job("june", 1000, layout))
+  _ = press.print(152)
+  sample = copy press.sampler.measured else return  // That sample led to a correction.
+  for page in layout.pages { press.retarget("june", page.name, target, 0.05) }
+
+  forecast = press.forecast("june")
+  moves: List<Opening> = List.filled_by(
+    key_count,
+    i => (forecast.blade.keys[i].opening - press.blade.keys[i].opening).abs(),
+  )
+  moved_ink = settled_film(Rollers(key_count, 0, 1), moves, layout)
+  for strip, film in settled_film(worn, forecast.blade.openings(), layout) {
+    // The sample itself may be off by one reading.
+    sampled = ink.to_float(sample.densities[strip])
+    unread = ink.film_for(sampled + 0.0099) - ink.film_for(sampled)
+    doubt = F64(wear) / 100.0 * moved_ink[strip] + unread
+    expect forecast.densities[strip] >= 0
+    expect ink.reading(film - doubt) <= forecast.densities[strip] <= ink.reading(film + doubt)
+  }
+}
+
+test "a worn press's forecast from a sample is only off by the wear of the moves that it plans" (
+  key_count: SomeKeys,
+  bend: Bend,
+  wear: Wear,
+  seed: u32,
+  target: Target,
+) {
+  expect_worn_forecast(key_count, bend, wear, Int(seed), target)
+}
+
+test "a worn press doesn't forecast less ink than none" { expect_worn_forecast(2, 1, 4, 12, 0.00) }

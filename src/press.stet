@@ -342,7 +342,9 @@ fn Press.correct(edit self, sample: Sheet) -> Event? {
 
 fn plan_correction(take blade: Blade, layout: Layout, sample: Sheet) -> Forecast {
   film = planner.adjust(edit blade, layout, estimate.film(blade, layout, sample.densities))
-  Forecast { blade, densities: ink.readings(film) }
+
+  // The planner may expect to save more ink, by closing a worn key, than that key was giving.
+  Forecast { blade, densities: film.map(each => ink.reading(max(each, 0.0))) }
 }
 
 // A correction is worth its waste if it should make the sheet good, or would at least bring it
