@@ -78,8 +78,34 @@ pub fn Window.judge(self, density: Density) -> Verdict {
   if density < @lightest { :light } else if density > @darkest { :dark } else { :ok }
 }
 
+pub spec fn Layout.is_inked(self, strip: Size) -> Bool {
+  any page in @pages { page.has_ink_in(strip) }
+}
+
+// Two of the pages in this strip have no color in common.
+pub spec fn Layout.has_clash_in(self, strip: Size) -> Bool {
+  any a in @pages {
+    any b in @pages {
+      a.has_ink_in(strip) and b.has_ink_in(strip) and a.darkest() < b.lightest()
+    }
+  }
+}
+
 // Returns none if the strip is blank.
 pub fn Layout.window(self, strip: Size) -> Window? {
+  claim (result is none) == not @is_inked(strip)
+  claim if result is some(window) {
+    (every page in @pages {
+      if page.has_ink_in(strip) {
+        page.lightest() <= window.lightest and window.darkest <= page.darkest()
+      }
+    })
+      and (any page in @pages {
+        page.has_ink_in(strip) and page.lightest() == window.lightest
+      })
+      and (any page in @pages { page.has_ink_in(strip) and page.darkest() == window.darkest })
+  }
+
   inked = @pages.filter(page => page.has_ink_in(strip))
   Window {
     lightest: try inked.map(page => page.lightest()).max(),
