@@ -67,3 +67,15 @@ pub fn clashes(layout: Layout) -> List<Clash> {
 pub proof fn a_clash_spoils_every_sheet(layout: Layout, densities: [Density]) {
   claim if not clashes(layout).is_empty() { not is_within_tolerance(layout.pages, densities) }
 }
+
+// Nobody is left untold either. If there's no clash, each strip has a color that suits all its
+// pages.
+pub proof fn without_a_clash_a_strip_has_a_color(layout: Layout, strip: Size) {
+  claim if clashes(layout).is_empty() and layout.window(strip) is some(window) {
+    window.darkest >= 0 and every page in layout.pages {
+      if page.has_ink_in(strip) {
+        (window.darkest.units - page.target.units).abs() <= page.tolerance.units
+      }
+    }
+  }
+}
