@@ -228,6 +228,48 @@ test "a job that can't be printed stalls, long before its RUN is over" {
   })
 }
 
+test "a RUN ends when the press gives up, and the next one tries again" {
+  with_server(() => {
+    preset_june("a", 500)
+    for round in 1..20 {
+      expect send("b", "SET 1 {round}\nRUN june 100").starts_with("OK\nOK paused ")
+    }
+
+    expect send("a", "SET 1 0\nRUN june 9999")
+      == "OK\nOK gave_up printed=100 job=june ordered=500 good=0 wasted=2000"
+    expect send("a", "RUN june 9999").contains("\nOK filled ")
+  })
+}
+
+test "clients that run a hopeless job at once are each stopped" {
+  with_server(() => {
+    expect send("a", "LOCK 2") == "OK"
+    preset_june("a", 500)
+    replies = simulate(only: [], () => tasks.map_index(3, i => send("client-{i}", "RUN june 9999")))
+    expect replies.all(reply => reply.starts_with("OK stalled "))
+    expect replies.map(reply => number_in(reply, "printed")).sorted() == [30, 30, 181]
+    expect send("a", "STATUS") == "OK open job=june ordered=500 good=0 wasted=241"
+  })
+}
+
+fn sheets_in(status: Str) -> Int { number_in(status, "good") + number_in(status, "wasted") }
+
+test "a change during another client's RUN isn't corrected from an older sample" {
+  (change, wait) = each(("SET 1 400", 150), ("TARGET june photo 1.50 0.04", 0))
+  with_server(() => {
+    preset_june("a", 100_000)
+    (ran, changed) = simulate(only: [], () => {
+      tasks.all(() => send("a", "RUN june 5000"), () => send("b", "STATUS\n{change}\nSTATUS"))
+    })
+
+    // The change may have come after the first RUN, so a second one follows.
+    lines = "{ran}\n{send("a", "RUN june 500")}".lines().map(line => Text(line))
+    [correction] = lines.filter(line => line.starts_with("corrected ")) else panic("{lines}")
+    first_usable = number_in(correction, "sample") - wait
+    expect sheets_in(changed.lines()[0]) < first_usable <= max(sheets_in(changed), 150) + 1
+  })
+}
+
 test "enriching a photograph darkens the text below it" {
   with_server(() => {
     preset_june("a", 5000)
