@@ -134,13 +134,21 @@ data Trial { openings: List<Opening>, change: List<F64>, cost: F64 }
 
 // Tries the next key at each nearby opening that the blade allows. Little ink bleeds further than
 // two strips, so of the trials that end with the same two openings, only the cheapest is kept.
+// Locked keys don't count toward those two, or no move could be weighed against one past a lock.
 fn Search.extend(self, trials: [Trial], blade: Blade, key: Size) -> List<Trial> {
   now = blade.keys[key].opening
+  if blade.keys[key].is_locked {
+    return trials.filter_map(trial => {
+      if trial.openings.last() is some(left) and (now - left).abs() > blade.bend { return none }
+      Trial { ..trial, openings: trial.openings + [now] }
+    })
+  }
+
+  last_free = blade.keys[..key].find_last_where(each => not each.is_locked)
   var cheapest = Map<(Opening?, Opening), Trial>()
   for trial in trials {
-    left = trial.openings.last()
+    (left, earlier) = (trial.openings.last(), last_free.map(i => trial.openings[i]))
     for steps in joint_steps {
-      if blade.keys[key].is_locked and steps != 0 { continue }
       opening = Opening.of(now + steps) else continue
       if left is some(neighbor) and (opening - neighbor).abs() > blade.bend { continue }
 
@@ -148,8 +156,8 @@ fn Search.extend(self, trials: [Trial], blade: Blade, key: Size) -> List<Trial> 
       for strip, response in @responses[key] { change[strip] += F64(steps) * response }
 
       cost = @cost_with(change)
-      if cheapest.get((left, opening)) is some(rival) and rival.cost <= cost { continue }
-      cheapest[(left, opening)] = Trial { openings: trial.openings + [opening], change, cost }
+      if cheapest.get((earlier, opening)) is some(rival) and rival.cost <= cost { continue }
+      cheapest[(earlier, opening)] = Trial { openings: trial.openings + [opening], change, cost }
     }
   }
 

@@ -1,5 +1,5 @@
 import random
-import ./blade { Bend }
+import ./blade { Bend, KeyCount }
 import ./page { Page }
 import ./rollers { Wear }
 import ./samples { careless_job, exacting_job, layout_of, page_at, printable_layout, RoomyBend }
@@ -49,6 +49,26 @@ test "an unworn press reaches any new targets that it can print, however exactin
 
   // It takes a second correction if a strip was still a hair from settled when it was sampled.
   expect events.count(event => event is :corrected(_, _)) <= 2
+}
+
+fn expect_exacting_job_filled(key_count: KeyCount, bend: RoomyBend, seed: Int) {
+  (blade, layout) = exacting_job(key_count, bend, seed)
+  var press = Press(blade, Rollers(key_count, 0, 1), 30)
+  press.preset(Job("june", 200, layout))
+  expect misses.find(layout, press.forecast("june")) == []
+  expect press.run(2000).last() == :filled
+}
+
+test "an unworn press of any width reports no miss of an exacting job, and fills it" (
+  key_count: KeyCount,
+  bend: RoomyBend,
+  seed: u32,
+) {
+  expect_exacting_job_filled(key_count, bend, Int(seed))
+}
+
+test "a strip is brought in by moving keys on both sides of a lock" {
+  expect_exacting_job_filled(63, 582, 19)
 }
 
 test "a worn press prints a gown whose limit just meets the text's, whatever their coverage" {
