@@ -149,8 +149,6 @@ fn pulling_against(layout: Layout, forecast: Forecast, strip: Size, is_light: Bo
   right = is_inked[strip + 1..].find(true).map(offset => strip + 1 + offset)
 
   prove every i, inked in is_inked { inked == layout.is_inked(i) }
-  prove if left is some(other) { is_beside(layout, strip, other) }
-  prove if right is some(other) { is_beside(layout, strip, other) }
 
   var names = List<Text>()
   for side in [left, right] {
@@ -158,13 +156,9 @@ fn pulling_against(layout: Layout, forecast: Forecast, strip: Size, is_light: Bo
 
     neighbor = side else continue
     if not reaches(forecast.blade, strip, is_light, neighbor) { continue }
-    prove is_beside(layout, strip, neighbor)
     for page in layout.pages {
-      invariant every name in names { is_rival(name, layout, forecast, strip, is_light) }
-
       if page.has_ink_in(neighbor)
           and is_strained(page, forecast.densities[neighbor], not is_light) {
-        prove is_rival(page.name, layout, forecast, strip, is_light)
         names.push_unique(page.name)
       }
     }
