@@ -71,8 +71,7 @@ pub type Press {
   claim @retargeted_at <= @printed()
   claim if @sampler.in_hand is some(sample) { @is_since_last_target(sample) }
 
-  // The press stops before it wastes too much, and nothing that's done between sheets puts that
-  // off.
+  // The press stops before it wastes too much. Nothing that's done between sheets puts that off.
   claim @wasted_in_a_row < max_wasted_in_a_row
   claim every method except [preset] {
     if @printed() == old @printed() { @wasted_in_a_row == old @wasted_in_a_row }
@@ -241,7 +240,7 @@ pub fn Press.print(edit self, limit: Size) -> Event? {
   // It prints no more than it's asked to, and no fewer without saying why.
   claim @printed() <= old @printed() + limit
   claim if result is none { @printed() == old @printed() + limit }
-  claim (result == :filled) == @is_filled()
+  claim (result == :filled) == (@job is some(job) and job.good == job.ordered)
 
   // No job wastes paper without end.
   claim has_bounded_waste(old self, self, result)
