@@ -176,7 +176,7 @@ pub fn Press.retarget(edit self, name: Name, page: Name, target: Target, toleran
     identical(self, old self)
   }
 
-  claim if succeeds { @sampler.in_hand is none }
+  claim if succeeds { @sampler.in_hand is none and @retargeted_at == @printed() }
 
   edit job = @job else fail Refusal.no_such_job
   if job.name != name { fail Refusal.no_such_job }
