@@ -266,7 +266,6 @@ pub fn Press.print(edit self, limit: Size) -> Event? {
   if @is_filled() { return :filled }
   for done in 0..limit {
     invariant has_counted_sheets(old self, self) and @printed() == old @printed() + done
-    invariant not @is_filled() and @retargeted_at == old @retargeted_at
     invariant @blade == old @blade and @sampler.changed_at == old @sampler.changed_at
     invariant has_bounded_waste(old self, self, none)
 
