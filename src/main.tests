@@ -228,6 +228,20 @@ test "a job that can't be printed stalls, long before its RUN is over" {
   })
 }
 
+// Sheet 151 reads 1.27, but the ink is still creeping up, and from sheet 178 it reads 1.28.
+test "a job isn't stalled by a sample that was a hair from settled" {
+  with_server(() => {
+    for key in 1..=4 { expect send("a", "SET {key} 114\nLOCK {key}") == "OK\nOK" }
+
+    expect send("a", "JOB june 500 1\nPAGE text 1 1 1.33 0.05 1 1 1 1\nPRESET") == "OK\nOK\nOK"
+    expect send("a", "RUN june 190")
+      == "OK paused printed=190 job=june ordered=500 good=13 wasted=177"
+    expect send("a", "CONFLICTS june") == "OK clashes=0 misses=0 basis=layout"
+    expect send("a", "RUN june 9999").starts_with("OK filled ")
+    expect send("a", "CONFLICTS june") == "OK clashes=0 misses=0 basis=sample"
+  })
+}
+
 test "a RUN ends when the press gives up, and the next one tries again" {
   with_server(() => {
     preset_june("a", 500)
