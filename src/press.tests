@@ -1,8 +1,11 @@
 import random
 import ./blade { Bend, KeyCount }
+import ./conflicts
 import ./page { Page }
 import ./rollers { Wear }
-import ./samples { careless_job, exacting_job, layout_of, page_at, printable_layout, RoomyBend }
+import ./samples {
+  careless_job, exacting_job, layout_of, page_at, printable_layout, RoomyBend, settled_film,
+}
 
 // Prints until the order is filled or `limit` sheets are gone, and returns what happened.
 fn Press.run(edit self, limit: Size) -> List<Event> {
@@ -69,6 +72,58 @@ test "an unworn press of any width reports no miss of an exacting job, and fills
 
 test "a strip is brought in by moving keys on both sides of a lock" {
   expect_exacting_job_filled(63, 582, 19)
+}
+
+// Locks every key, on rollers that are still inked from another job. Returns a thinly covered
+// layout, whose ink is slow to settle, and which those keys print at each page's very limit.
+fn locked_job(seed: Int, wear: Wear, delay: Delay) -> (Press, Layout) {
+  var rng = random.new(seed), blade = Blade(4, 1000), rollers = Rollers(4, wear, seed)
+  earlier: List<Opening> = List.filled_by(4, _ => rng.below(1001))
+  for _ in 0..rng.below(100) { rollers.turn(earlier, [0.0; 4]) }
+
+  for key in 0..4 {
+    blade.set(key, 30 + rng.below(200))
+    blade.set_lock(key, true)
+  }
+
+  var pages = List.filled_by(4, i => page_at("p{i}", 0, i, 1.40, [1 + rng.below(10)]))
+  settled = ink.readings(settled_film(rollers, blade.openings(), layout_of(4, 1, pages)))
+  for i, density in settled {
+    tolerance = Density.units(rng.below(6))
+    target = if rng.chance(0.5) { density + tolerance } else { density - tolerance }
+    pages[i] = Page { ..pages[i], target, tolerance }
+  }
+
+  (Press(blade, rollers, delay), layout_of(4, 1, pages))
+}
+
+test "a job that the keys print where they are is never stopped, or reported as a miss" {
+  (seed, wear, delay) = (each(0..100), each(0, 25), each(1, 30, 100))
+  (idle, layout) = locked_job(seed, wear, delay)
+  var press = copy idle
+  press.preset(Job("june", 500, layout))
+  for _ in 0..20 {
+    expect press.run(20) == []
+
+    // A forecast from the layout alone can't allow for wear.
+    expect wear > 0 or misses.find(layout, press.forecast("june")) == []
+  }
+
+  expect press.run(500) == [:filled]
+}
+
+test "nor is it reported as a miss if its targets arrive while it's being printed" {
+  (idle, layout) = locked_job(each(0..100), 0, 30)
+  var press = copy idle
+  loose = layout.pages.map(page => Page { ..page, tolerance: 0.40 })
+  press.preset(Job("june", 500, layout_of(4, 1, loose)))
+  _ = press.run(each(160, 190, 260))
+  for page in layout.pages {
+    press.retarget("june", page.name, page.target, page.tolerance)
+  }
+
+  expect misses.find(layout, press.forecast("june")) == []
+  expect press.run(1000) == [:filled]
 }
 
 test "a worn press prints a gown whose limit just meets the text's, whatever their coverage" {
@@ -141,7 +196,15 @@ test "any job that's left alone is filled or stops, and so is each new try" (
   press.preset(Job("june", 500, layout))
   for _ in 0..2 {
     before = copy press.job_named("june")
-    expect press.run(10_000).last() is some(:filled | :stalled | :gave_up)
+    ending = press.run(10_000).last()
+    expect ending is some(:filled | :stalled | :gave_up)
+
+    // After a stall, waiting wouldn't have helped, and the client can find out why.
+    if ending == :stalled {
+      settled = ink.readings(settled_film(press.rollers, press.blade.openings(), layout))
+      expect not layout.accepts(settled)
+      expect conflicts.clashes(layout) != [] or misses.find(layout, press.forecast("june")) != []
+    }
 
     // The proof would allow a long stretch of waste after every good sheet. This allows only one.
     after = press.job_named("june")
