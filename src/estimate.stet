@@ -24,7 +24,7 @@ pub fn film(blade: Blade, layout: Layout, readings: [Density]) -> List<F64> {
 
   // If no strip shows any wear, the model of the rollers says what the rounding hides.
   is_unworn = gaps.all(gap => gap.abs() <= max_rounding + max_unsettled)
-  is_almost_good = every i, reading in readings { is_near(layout.window(i), reading) }
+  is_almost_good = layout.almost_accepts(readings)
   List.filled_by(readings.size, i => {
     hidden = if is_unworn {
       gaps[i].clamp(-max_rounding, max_rounding)
@@ -36,11 +36,6 @@ pub fn film(blade: Blade, layout: Layout, readings: [Density]) -> List<F64> {
 
     ink.film_for(ink.to_float(readings[i]) + hidden)
   })
-}
-
-fn is_near(window: Window?, reading: Density) -> Bool {
-  Window { lightest, darkest } = window else return true
-  lightest - 0.01 <= reading <= darkest + 0.01
 }
 
 fn lean(window: Window?, reading: Density) -> F64 {

@@ -124,6 +124,14 @@ pub fn Layout.shortfall(self, densities: [Density]) -> Density {
   total
 }
 
+// No pages clash, and no strip is more than one reading outside its window.
+pub fn Layout.almost_accepts(self, densities: [Density]) -> Bool {
+  every strip, density in densities {
+    @window(strip) is not some(Window { lightest, darkest })
+      or (lightest <= darkest and lightest - 0.01 <= density <= darkest + 0.01)
+  }
+}
+
 // Wherever a page has ink, the sheet's density is no further from its target than its tolerance.
 pub spec fn is_within_tolerance(pages: [Page], densities: [Density]) -> Bool {
   every page in pages {

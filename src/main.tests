@@ -242,6 +242,17 @@ test "a job isn't stalled by a sample that was a hair from settled" {
   })
 }
 
+test "a job that really is a hair out stalls at a second look, and is then reported" {
+  with_server(() => {
+    for key in 1..=4 { expect send("a", "SET {key} 114\nLOCK {key}") == "OK\nOK" }
+
+    expect send("a", "JOB june 500 1\nPAGE text 1 1 1.21 0.05 1 1 1 1\nPRESET") == "OK\nOK\nOK"
+    expect send("a", "RUN june 9999")
+      == "OK stalled printed=331 job=june ordered=500 good=38 wasted=293"
+    expect send("a", "CONFLICTS june").ends_with("\nOK clashes=0 misses=4 basis=sample")
+  })
+}
+
 test "a RUN ends when the press gives up, and the next one tries again" {
   with_server(() => {
     preset_june("a", 500)

@@ -8,8 +8,11 @@ import ./page { Page }
 // Ink that bleeds further than this many strips is too little to show in a reading.
 const bleed_reach = 6
 
+// What a forecast goes by. The layout alone can't show wear.
+pub type Basis = layout | sample
+
 // The best setting of the keys that the planner could find, and the color that it should print.
-pub data Forecast { blade: Blade, densities: List<Density> }
+pub data Forecast { blade: Blade, densities: List<Density>, basis: Basis }
 
 pub type Cause =
   | locked  // The strip's key is locked.

@@ -9,7 +9,7 @@ import ./samples { careless_job, layout_of, page_at, settled_film }
 fn misses_after_preset(take blade: Blade, pages: [Page]) -> List<Miss> {
   layout = layout_of(blade.key_count(), 2, pages)
   densities = ink.readings(planner.preset(edit blade, layout))
-  find(layout, Forecast { blade, densities })
+  find(layout, Forecast { blade, densities, basis: :layout })
 }
 
 test "a page misses if the blade can't bend enough between it and the next" {
@@ -241,6 +241,12 @@ fn expect_worn_forecast(key_count: SomeKeys, bend: Bend, wear: Wear, seed: Int, 
   for page in layout.pages { press.retarget("june", page.name, target, 0.05) }
 
   forecast = press.forecast("june")
+  if forecast.basis is :layout {
+    // The sample was too close to call, and that's only ever settled in the job's favor.
+    expect find(press.job_named("june").layout, forecast) == []
+    return
+  }
+
   moves: List<Opening> = List.filled_by(
     key_count,
     i => (forecast.blade.keys[i].opening - press.blade.keys[i].opening).abs(),
@@ -267,3 +273,7 @@ test "a worn press's forecast from a sample is only off by the wear of the moves
 }
 
 test "a worn press doesn't forecast less ink than none" { expect_worn_forecast(2, 1, 4, 12, 0.00) }
+
+test "a worn press's early sample doesn't report a miss by one reading" {
+  expect_worn_forecast(1, 1, 12, 19595276, 0.12)
+}

@@ -181,7 +181,7 @@ pub fn Press.retarget(edit self, name: Name, page: Name, target: Target, toleran
   edit job = @job else fail Refusal.no_such_job
   if job.name != name { fail Refusal.no_such_job }
   job.retarget(page, target, tolerance)
-  @sampler.drop_sample_in_hand()
+  @sampler.resample()
   @retargeted_at = proof_only(@printed())
 }
 
@@ -330,7 +330,11 @@ fn Press.correct(edit self, sample: Sheet) -> Event? {
   }
 
   plan = plan_correction(@blade, job.layout, sample)
-  if not is_worth_trying(job.layout, sample.densities, plan.densities) { return :stalled }
+  if not is_worth_trying(job.layout, sample.densities, plan.densities) {
+    if not @is_too_close_to_call(job.layout, sample, plan) { return :stalled }
+    @sampler.resample_at_rest()
+    return none
+  }
 
   keys_moved = plan.blade.keys_moved_since(@blade)
   @blade = plan.blade
@@ -342,7 +346,7 @@ fn plan_correction(take blade: Blade, layout: Layout, sample: Sheet) -> Forecast
   film = planner.adjust(edit blade, layout, estimate.film(blade, layout, sample.densities))
 
   // The planner may expect to save more ink, by closing a worn key, than that key was giving.
-  Forecast { blade, densities: film.map(each => ink.reading(max(each, 0.0))) }
+  Forecast { blade, densities: film.map(each => ink.reading(max(each, 0.0))), basis: :sample }
 }
 
 // A correction is worth its waste if it should make the sheet good, or would at least bring it
@@ -351,16 +355,32 @@ fn is_worth_trying(layout: Layout, measured: [Density], expected: [Density]) -> 
   layout.accepts(expected) or layout.shortfall(measured) - layout.shortfall(expected) > 0.01
 }
 
+// Until the ink is at rest, a sample may be one reading off. So it can't show that a plan misses by
+// so little.
+fn Press.is_too_close_to_call(self, layout: Layout, sample: Sheet, plan: Forecast) -> Bool {
+  not @sampler.is_at_rest_by(sample)
+    and not layout.accepts(plan.densities)
+    and layout.almost_accepts(plan.densities)
+}
+
 // Says how well the press could print a job, without moving a key. It goes by the latest sample if
 // that's still current, and otherwise by the layout alone, which can't show wear.
 pub fn Press.forecast(self, name: Name) -> Forecast {
   layout = @job_named(name).layout
-  if @sampler.measured is some(sample) {
-    if not layout.accepts(sample.densities) { return plan_correction(@blade, layout, sample) }
-    return Forecast { blade: @blade, densities: sample.densities }
+  sample = @sampler.measured else return plan_preset(@blade, layout)
+  if layout.accepts(sample.densities) {
+    return Forecast { blade: @blade, densities: sample.densities, basis: :sample }
   }
 
-  var blade = copy @blade
+  plan = plan_correction(@blade, layout, sample)
+  if not @is_too_close_to_call(layout, sample, plan) { return plan }
+
+  // The job gets the benefit of the doubt, if its layout says that it can be printed.
+  second_opinion = plan_preset(@blade, layout)
+  if layout.accepts(second_opinion.densities) { second_opinion } else { plan }
+}
+
+fn plan_preset(take blade: Blade, layout: Layout) -> Forecast {
   film = planner.preset(edit blade, layout)
-  Forecast { blade, densities: ink.readings(film) }
+  Forecast { blade, densities: ink.readings(film), basis: :layout }
 }

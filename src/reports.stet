@@ -64,8 +64,7 @@ pub fn conflict_list(press: Press, name: Name) -> Text {
     reply.add("\n")
   }
 
-  basis = if press.sampler.measured is none { "layout" } else { "sample" }
-  reply + "OK clashes={found.size} misses={missed.size} basis={basis}"
+  reply + "OK clashes={found.size} misses={missed.size} basis={forecast.basis.name}"
 }
 
 // Lists the pages above and below this one, whose color changes along with it.

@@ -18,6 +18,10 @@ const bleed = 0.05       // What goes to each neighbor.
 // slowest case is a blank strip that has to drain from fully open, by backflow alone.
 pub const settle_sheets = travel_sheets + 140
 
+// This many after it, the ink is at rest: what's left to come is under a ten-thousandth of a
+// reading.
+pub const rest_sheets = 2 * settle_sheets
+
 // How far, in percent, a key may feed more or less than it should.
 pub type Wear = Int where 0 <= it <= 25
 

@@ -1,6 +1,6 @@
 // Takes sample sheets to the densitometer, and decides which of them still describe the press.
 import ./ink { Density }
-import ./rollers { settle_sheets }
+import ./rollers { rest_sheets, settle_sheets }
 
 // How many more sheets are printed while a sample is being measured.
 pub type Delay = Int where 1 <= it <= 100
@@ -13,6 +13,7 @@ pub type Sampler {
   pub readonly changed_at: Size = 0,     // How many sheets were printed before the last change.
   pub readonly in_hand: Sheet? = none,   // The sample that's being measured.
   pub readonly measured: Sheet? = none,  // The latest sample whose result has come back.
+  is_waiting_for_rest: Bool = false,     // The last sample was too close to call.
 }
   // A measured sample is kept only while no change has come after it, or too soon before it.
   claim if @measured is some(sample) { sample.number > @changed_at + settle_sheets }
@@ -23,9 +24,24 @@ pub fn Sampler.new(delay: Delay) -> Sampler { Sampler { delay } }
 pub fn Sampler.note_change(edit self, printed: Size) {
   @changed_at = printed
   @measured = none
+  @is_waiting_for_rest = false
 }
 
-pub fn Sampler.drop_sample_in_hand(edit self) { @in_hand = none }
+// Drops the sample in hand, and takes another as soon as the ink has settled.
+pub fn Sampler.resample(edit self) {
+  @in_hand = none
+  @is_waiting_for_rest = false
+}
+
+// Drops the sample in hand, and takes no other until the ink is at rest.
+pub fn Sampler.resample_at_rest(edit self) {
+  @in_hand = none
+  @is_waiting_for_rest = true
+}
+
+pub fn Sampler.is_at_rest_by(self, sheet: Sheet) -> Bool {
+  sheet.number - @changed_at > rest_sheets
+}
 
 fn Sampler.has_settled_by(self, sheet: Sheet) -> Bool { sheet.number - @changed_at > settle_sheets }
 
@@ -49,6 +65,7 @@ pub fn Sampler.observe(edit self, sheet: Sheet) -> Sheet? {
     @in_hand = none
   }
 
-  if @in_hand is none and @has_settled_by(sheet) { @in_hand = sheet }
+  is_ready = if @is_waiting_for_rest { @is_at_rest_by(sheet) } else { @has_settled_by(sheet) }
+  if @in_hand is none and is_ready { @in_hand = sheet }
   arrived
 }

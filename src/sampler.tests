@@ -22,3 +22,16 @@ test "a sample is thrown away if a key moves while it's being measured" {
   expect sampler.measured is none
   expect sampler.watch(211, 400) == [(361, 391)]
 }
+
+test "a second look waits until the ink is at rest, unless something changes first" {
+  var sampler = Sampler(30)
+  expect sampler.watch(1, 181) == [(151, 181)]
+  sampler.resample_at_rest()
+
+  var retargeted = copy sampler, moved = copy sampler
+  retargeted.resample()
+  moved.note_change(181)
+  expect sampler.watch(182, 370) == [(301, 331), (331, 361)]
+  expect retargeted.watch(182, 220) == [(182, 212)]
+  expect moved.watch(182, 370) == [(332, 362)]
+}
