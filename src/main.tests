@@ -344,6 +344,27 @@ test "a solid beside light text is reported before any paper is wasted, and agai
   })
 }
 
+// Openings of 34, 67, 1 and 16 print this job.
+test "a pale job beside a lock isn't reported as a miss, if some setting prints it" {
+  with_server(() => {
+    for request in [
+      "SET 4 16",
+      "LOCK 4",
+      "JOB june 500 1",
+      "PAGE a 1 1 0.40 0.00 10",
+      "PAGE b 1 2 0.45 0.00 15",
+      "PAGE c 1 3 0.16 0.00 23",
+      "PAGE d 1 4 0.18 0.00 9",
+      "PRESET",
+    ] {
+      expect send("a", request) == "OK"
+    }
+
+    expect send("a", "CONFLICTS june") == "OK clashes=0 misses=0 basis=layout"
+    expect send("a", "RUN june 9999").starts_with("OK filled ")
+  })
+}
+
 // Starts a press with eight keys, and presets a gown above text, beside an advertisement above
 // shoes. `coverage` is for the gown, the advertisement, the text and the shoes, in that order.
 fn with_gown(wear: Str, gown: Str, text: Str, coverage: [Str], scenario: fn()) {
