@@ -1,7 +1,7 @@
 import ./blade { Bend }
 import ./ink { readings }
 import ./page { Page }
-import ./samples { exacting_job, layout_of, page_at, printable_layout, RoomyBend }
+import ./samples { exacting_job, layout_of, page_at, pale_job, printable_layout, RoomyBend }
 
 test "heavier coverage gets a wider opening, for the same color" {
   var blade = Blade(4, 200)
@@ -89,4 +89,19 @@ test "a page goes to its very limit, if that saves a locked strip that accepts o
   strict = Page { ..page_at("strict", 0, 0, by_hand[0], [50]), tolerance: 0.00 }
   layout = layout_of(2, 1, [strict, page_at("easy", 0, 1, by_hand[1] + each(-0.05, 0.05), [50])])
   expect layout.accepts(readings(preset(edit blade, layout)))
+}
+
+test "a pale layout that can be printed is preset, however many keys are locked" {
+  var missed = List<Int>()
+  for seed in 0..10_000 {
+    (locked, layout) = pale_job(12, seed)
+    var blade = copy locked
+    _ = preset(edit blade, layout)
+    film = rollers.steady_film(blade.openings(), layout.coverage())
+    if not layout.accepts(readings(film)) { missed.push(seed) }
+  }
+
+  // The search isn't exhaustive (NOTES.md). This job needs `extend` to tell trials apart by their
+  // last three openings, which would make it nine times slower.
+  expect missed == [5653]
 }

@@ -130,3 +130,29 @@ pub fn careless_job(key_count: KeyCount, bend: Bend, seed: Int) -> (Blade, Layou
 
   (blade, sheet)
 }
+
+// Makes a pale layout in which every strip accepts only one density, and a blade with many of its
+// keys locked. One step of a key is about a reading here, so few settings will do. Unworn, the blade
+// can print that layout, with ten steps of its bend to spare.
+pub fn pale_job(key_count: KeyCount, seed: Int) -> (Blade, Layout) {
+  var rng = random.new(seed), percents = List<Percent>()
+  bend: RoomyBend = [20, 50, 200, 1000][rng.below(4)]
+  var setting = Blade(key_count, bend - 10), blade = Blade(key_count, bend)
+  for key in 0..key_count {
+    setting.set(key, rng.below(101))
+    percents.push(1 + rng.below(if rng.chance(0.5) { 15 } else { 100 }))
+  }
+
+  var sheet = Layout(key_count, 1)
+  coverage = percents.map(percent => F64(percent) / 100.0)
+  for strip, density in ink.readings(rollers.steady_film(setting.openings(), coverage)) {
+    if rng.chance(0.4) {
+      blade.set(strip, setting.keys[strip].opening)
+      blade.set_lock(strip, true)
+    }
+
+    sheet.add(Page { ..page_at("p{strip}", 0, strip, density, [percents[strip]]), tolerance: 0.00 })
+  }
+
+  (blade, sheet)
+}
