@@ -13,7 +13,7 @@ const max_sweeps = 200  // This bounds the work for each step size. A few are us
 
 // When all the keys move at once, each makes one of these moves. That's slow to work out, so it's
 // only repeated while it saves this share of the cost, which it won't if a sheet can't be printed.
-const joint_steps = [0, 1, -1, 3, -3, 9, -9]
+const joint_steps = [0, 1, -1, 2, -2, 3, -3, 9, -9]
 const least_gain = 0.003
 
 // A density may be this far outside a window, and still be read as inside it.
@@ -30,7 +30,7 @@ const slope_past_limit = 2.0 + 2.0 * limit_weight * (1.0 - near_limit)
 
 // The cheapest setting can leave one strip a hair past its limit, to ease others that are near
 // theirs. At this slope it won't.
-const strict_slope = 1000.0 * slope_past_limit
+const strict_slope = 1_000_000.0 * slope_past_limit
 
 // This is the width of a window of ± 0.05, with its rounding. A narrower one has its cost scaled
 // down, so that it climbs no faster past its limit. If it did, the slightest bleed into that strip

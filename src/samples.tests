@@ -132,8 +132,8 @@ pub fn careless_job(key_count: KeyCount, bend: Bend, seed: Int) -> (Blade, Layou
 }
 
 // Makes a pale layout in which every strip accepts only one density, and a blade with many of its
-// keys locked. One step of a key is about a reading here, so few settings will do. Unworn, the blade
-// can print that layout, with ten steps of its bend to spare.
+// keys locked. One step of a key is about a reading here, so few settings will do. Unworn, the
+// blade can print that layout, with ten steps of its bend to spare.
 pub fn pale_job(key_count: KeyCount, seed: Int) -> (Blade, Layout) {
   var rng = random.new(seed), percents = List<Percent>()
   bend: RoomyBend = [20, 50, 200, 1000][rng.below(4)]
