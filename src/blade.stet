@@ -49,6 +49,16 @@ pub spec fn can_reach(blade: Blade, key: Size, opening: Opening) -> Bool {
   }
 }
 
+// A key only moves if the blade can't bend from that opening to where it was, and then it's left
+// with the blade taut, on the side that it came from.
+pub spec fn only_drags(before: Blade, after: Blade, key: Size, opening: Opening) -> Bool {
+  after.keys.size == before.keys.size and every i in 0..before.keys.size {
+    (was, now, reach) =
+      (before.keys[i].opening, after.keys[i].opening, (i - key).abs() * before.bend)
+    now == was or was < now == opening - reach or was > now == opening + reach
+  }
+}
+
 // Every key starts shut and unlocked.
 pub fn Blade.new(key_count: KeyCount, bend: Bend) -> Blade {
   Blade { keys: List.filled(key_count, Key {}), bend }
@@ -84,6 +94,7 @@ pub fn Blade.set_lock(edit self, key: Size, is_locked: Bool) {
 pub fn Blade.set(edit self, key: Size, opening: Opening) {
   claim succeeds == can_reach(old self, key, opening)
   claim if succeeds { key < @keys.size and @keys[key].opening == opening }
+  claim if succeeds { only_drags(old self, self, key, opening) }
   claim if fails { @keys == old @keys }
   claim has_same_locks(old @keys, @keys)
 

@@ -1,6 +1,7 @@
 // The press as a whole: its keys, its rollers, the job that's on it, and the loop that corrects it.
 import ./blade {
-  Blade, can_reach, has_moved, has_same_locks, keeps_locked_keys, Opening, sets_one_lock,
+  Blade, can_reach, has_moved, has_same_locks, keeps_locked_keys, only_drags, Opening,
+  sets_one_lock,
 }
 import ./estimate
 import ./ink { Density }
@@ -20,6 +21,10 @@ const max_fruitless_waste = 2_000
 // So it stops before it has wasted more than this many in a row. That's a promise to the user, and
 // isn't worked out from the code's limits. A good sample can be 100 sheets old when it arrives.
 const max_wasted_in_a_row = 2_100
+
+// A correction's sample is more than this many sheets past the last change. That's a promise too,
+// and doesn't follow `settle_sheets`.
+const promised_wait = 150
 
 pub type Press {
   pub readonly blade: Blade,
@@ -110,6 +115,9 @@ pub fn Press.set_key(edit self, key: Size, opening: Opening) {
   // A key goes where it's told, unless a lock is in the way.
   claim succeeds == can_reach(old @blade, key, opening)
   claim if succeeds { @blade.keys[key].opening == opening } else { identical(self, old self) }
+
+  // No other key moves further than the blade drags it.
+  claim if succeeds { only_drags(old @blade, @blade, key, opening) }
 
   before = copy @blade.keys
   @blade.set(key, opening)
@@ -248,7 +256,7 @@ pub fn Press.print(edit self, limit: Size) -> Event? {
 
   // The keys only move for a sample that was printed after the last change took effect.
   claim if has_moved(old @blade.keys, @blade.keys) {
-    result is some(:corrected(sample, _)) and sample > old @sampler.changed_at + settle_sheets
+    result is some(:corrected(sample, _)) and sample > old @sampler.changed_at + promised_wait
   }
 
   // That sample was printed after the last new target, and was out of tolerance. The new openings
