@@ -5,6 +5,9 @@
 - **When has a change taken effect?** Ink on rollers approaches its new level and never quite arrives. Here a change has taken effect after 150 sheets, by when even the slowest strip is within one reading (0.01) of where it will end. That holds for a move of any key, and for a new job's plates. A new target moves no ink, so it takes effect with the next sheet.
 - **Do good sheets stay good when a target changes?** They do. A sheet is judged once, by the targets that held when it was printed.
 - **Should anything survive a restart, or need a sign-in?** The spec asks for neither. The press is kept in memory, and anyone who can reach its port may work it.
+- **Is a rare false miss acceptable?** The search for a setting isn't exhaustive, so rule 7 fails for about 1 in 20,000 pale, heavily locked jobs whose strips each accept one density, and more often with no bend to spare. A search that's nine times slower finds most of those. Only an exact solver would find them all.
+- **Should the press learn how each key is worn?** It doesn't, so on a worn press a `miss` is an estimate, and a job with little to spare may stop although it could be printed. README.md has the figures. Learning the wear would be a change of design, and trying moves that aren't expected to help would cost about 180 sheets each.
+- **What should a `RUN` say if another client fills its job, and presets the next one before its next batch?** It says `ERR no_such_job`, just as if the job had been canceled, so don't take that as a reason to order the job again. To say `filled`, the press would have to remember past jobs.
 
 ## Rules that must always hold
 1. Neighboring keys never differ by more than the blade can bend.
@@ -17,7 +20,7 @@
 
 ## Other rules that a user would notice
 - Any refused request, other than `ERR busy`, discards that connection's draft. So a pipelined `PRESET` can't start a job with a page missing.
-- A refused request leaves the press as it was. But a `RUN` whose job is canceled partway ends with `ERR no_such_job`, and the sheets that it had printed are in the reply to `CANCEL`.
+- A refused request leaves the press as it was. But a `RUN` whose job leaves the press partway ends with `ERR no_such_job`. The sheets that it had printed are counted in the reply to the `CANCEL`, or to the other `RUN` that filled the order.
 - The keys are left alone while samples are within tolerance, even if they're off the target.
 - A key that's set by hand will be corrected like any other, unless it's locked.
 - Where pages clash, the press aims halfway between their limits. Every such sheet is waste.
