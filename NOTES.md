@@ -1,27 +1,31 @@
 # Notes
 
 ## Open questions about the spec
-- **How many inks?** The spec speaks of one row of keys, so the press has one ink, and its color is a density. A four-color press would be four of these.
-- **When has a change taken effect?** Ink on rollers approaches its new level and never quite arrives. Here a change has taken effect after 150 sheets, by when even the slowest strip is within one reading (0.01) of where it will end. That holds for a move of any key, and for a new job's plates. A new target moves no ink, so it takes effect with the next sheet.
+- **When has a change taken effect?** Ink on rollers approaches its new level and never quite arrives. Here a change has taken effect after 150 sheets, by when even the slowest strip is within one reading (0.01) of where it will end. That holds for a move of any key of any ink, and for a new job's plates. A new target moves no ink, so it takes effect with the next sheet.
 - **Do good sheets stay good when a target changes?** They do. A sheet is judged once, by the targets that held when it was printed.
 - **Should anything survive a restart, or need a sign-in?** The spec asks for neither. The press is kept in memory, and anyone who can reach its port may work it.
-- **Is a rare false miss acceptable?** The search for a setting isn't exhaustive, so rule 7 fails for about 1 in 20,000 pale, heavily locked jobs whose strips each accept one density, and more often with no bend to spare. A search that's nine times slower finds most of those. Only an exact solver would find them all.
-- **Should the press learn how each key is worn?** It doesn't, so on a worn press a `miss` is an estimate, and a job with little to spare may stop although it could be printed. README.md has the figures. Learning the wear would be a change of design, and trying moves that aren't expected to help would cost about 180 sheets each.
-- **What should a `RUN` say if another client fills its job, and presets the next one before its next batch?** It says `ERR no_such_job`, just as if the job had been canceled, so don't take that as a reason to order the job again. To say `filled`, the press would have to remember past jobs.
+- **Does one ink's move restart another's wait for a second look?** A color that's just 0.01 out only stalls on a sample more than 300 sheets past the last move. Here that's the last move of any ink, as for the 150 sheets. So such a job may waste more sheets before it stalls than that ink would alone.
 
 ## Rules that must always hold
+Each holds for every ink.
+
 1. Neighboring keys never differ by more than the blade can bend.
 2. A key that I've locked never moves.
-3. No correction is based on a sheet printed before the last change took effect.
-4. Only sheets within tolerance count toward my order. Every other sheet is reported as waste, and no more are printed once the order is filled.
-5. If two of my pages share a strip and no color suits both, I'm told which, and I'm never told so when one does.
+3. No correction is based on a sheet printed before the last change to any ink took effect.
+4. A sheet counts toward my order only if every page is within tolerance in every ink that it uses, on that same sheet. Every other sheet is reported as waste, and no more are printed once the order is filled.
+5. If two of my pages share a strip in one ink and no color suits both, I'm told which, and I'm never told so when one does.
 6. A job that can't be printed stops, and doesn't waste paper without end.
-7. On an unworn press, where the blade, the locks and the keys' travel leave room, my job isn't reported as a miss or left unfilled merely because a strip accepts only one density.
+7. On an unworn press, where the blade, the locks and the keys' travel leave room, my job isn't reported as a miss or left unfilled merely because a strip accepts only one density. The exception is the rare false miss, within the limit that README.md gives under "Strips that accept only one density".
+8. `SET`, `LOCK`, `UNLOCK` and `TARGET` for one ink change no key, lock or target of another.
 
 ## Other rules that a user would notice
 - Any refused request, other than `ERR busy`, discards that connection's draft. So a pipelined `PRESET` can't start a job with a page missing.
-- A refused request leaves the press as it was. But a `RUN` whose job leaves the press partway ends with `ERR no_such_job`. The sheets that it had printed are counted in the reply to the `CANCEL`, or to the other `RUN` that filled the order.
-- The keys are left alone while samples are within tolerance, even if they're off the target.
+- A refused request leaves the press as it was. But a `RUN` whose job leaves the press partway ends with `ERR no_such_job`, even if another client filled it and preset the next, so that's no reason to order it again. The sheets that it had printed are counted in the reply to the `CANCEL`, or to the other `RUN` that filled the order.
+- A malformed name after `ink=` gets `ERR bad_value`, like any other name. An ink that the press lacks is refused before the draft, job, page or key is looked for.
+- A `PAGE` line with several faults gets the first of `off_sheet`, `duplicate`, `mismatch` and `overlap`.
+- `TARGET` gets `ERR no_such_page` only if the job has no such page in any ink. A page that was given an ink with no coverage still has that ink.
+- An ink's keys are left alone while its samples are within tolerance, even if they're off the target.
+- The press doesn't learn how its keys are worn.
 - A key that's set by hand will be corrected like any other, unless it's locked.
 - Where pages clash, the press aims halfway between their limits. Every such sheet is waste.
 - Where no setting suits every strip, a strip that's stricter than ± 0.05 pulls on its neighbors no harder than one of ± 0.05. A looser strip gives way first, and may be the one that's reported as a miss.
