@@ -1,4 +1,4 @@
-// The pages of one sheet, and what they ask of each strip.
+// The pages of one sheet that use one ink, and what they ask of each strip.
 import ./blade { KeyCount }
 import ./ink { Density }
 import ./page { Name, Page, Target, Tolerance }
@@ -21,12 +21,17 @@ pub fn Layout.new(strip_count: KeyCount, row_count: RowCount) -> Layout {
   Layout { strip_count, row_count }
 }
 
-pub fn Layout.add(edit self, take page: Page) {
+// Refuses a page that's off the sheet, or whose name is taken.
+pub fn Layout.check_page(self, page: Page) {
   if page.row >= @row_count or page.coverage.size > @strip_count - page.first_strip {
     fail Refusal.off_sheet
   }
 
   if @pages.any(other => other.name == page.name) { fail Refusal.duplicate }
+}
+
+pub fn Layout.add(edit self, take page: Page) {
+  @check_page(page)
   if @pages.any(other => other.overlaps(page)) { fail Refusal.overlap }
   @pages.push(page)
 }

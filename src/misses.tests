@@ -201,7 +201,7 @@ fn Trial.expect_rivals(self, miss: Miss) {
 }
 
 fn expect_true_report(press: Press) {
-  (layout, forecast) = (press.job_named("june").layout, press.forecast("june"))
+  (layout, forecast) = (press.job_named("june").layouts[0], press.forecast("june"))
   (trial, found) = (Trial(layout, forecast.blade), find(layout, forecast))
   trial.expect_pages(found, forecast.densities)
   for miss in found {
@@ -214,7 +214,7 @@ fn expect_true_report(press: Press) {
 fn expect_true_reports(key_count: SomeKeys, bend: Bend, seed: Int) {
   (blade, layout) = careless_job(key_count, bend, seed)
   var press = Press(blade, Rollers(key_count, 0, 1), 30)
-  press.preset(Job("june", 1000, layout))
+  press.preset(Job("june", 1000, [layout]))
   expect_true_report(press)
   _ = press.print(181)
   expect_true_report(press)
@@ -235,7 +235,7 @@ fn expect_worn_forecast(key_count: SomeKeys, bend: Bend, wear: Wear, seed: Int, 
   (blade, layout) = careless_job(key_count, bend, seed)
   worn = Rollers(key_count, wear, seed + 1)
   var press = Press(blade, worn, 1)
-  press.preset(Job("june", 1000, layout))
+  press.preset(Job("june", 1000, [layout]))
   _ = press.print(152)
   sample = copy press.sampler.measured else return  // That sample led to a correction.
   for page in layout.pages { press.retarget("june", page.name, target, 0.05) }
@@ -243,7 +243,7 @@ fn expect_worn_forecast(key_count: SomeKeys, bend: Bend, wear: Wear, seed: Int, 
   forecast = press.forecast("june")
   if forecast.basis is :layout {
     // The sample was too close to call, and that's only ever settled in the job's favor.
-    expect find(press.job_named("june").layout, forecast) == []
+    expect find(press.job_named("june").layouts[0], forecast) == []
     return
   }
 

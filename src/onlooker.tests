@@ -90,7 +90,7 @@ fn Onlooker.correction_afresh(
   var fresh = Press(blade, rollers, delay)
   for key in 0..blade.keys.size { fresh.set_lock(key, true) }
 
-  fresh.preset(Job("june", copies, layout_of(layout.strip_count, layout.row_count, @pages)))
+  fresh.preset(Job("june", copies, [layout_of(layout.strip_count, layout.row_count, @pages)]))
   for i, key in blade.keys { fresh.set_lock(i, key.is_locked) }
 
   expect fresh.print(151 + delay) is some(:corrected(151, _))
@@ -128,7 +128,7 @@ test "on any layout, every sheet is counted fairly and every correction is from 
   (blade, rollers) = (Blade(key_count, bend), Rollers(key_count, wear, 1))
   var press = Press(blade, rollers, delay), layout = any_layout(blade, rollers, Int(first_seed))
   var onlooker = Onlooker(layout, rollers)
-  press.preset(Job("june", copies, layout))
+  press.preset(Job("june", copies, [layout]))
   onlooker.watch(edit press, layout, 150)
   for (action, sheets) in shift {
     before = copy press.blade
@@ -148,7 +148,7 @@ test "on any layout, every sheet is counted fairly and every correction is from 
       :new_job(seed) => {
         _ = press.cancel("june")
         layout = any_layout(blade, rollers, Int(seed))
-        press.preset(Job("june", copies, layout))
+        press.preset(Job("june", copies, [layout]))
         onlooker = Onlooker(layout, onlooker.rollers)
       }
     }
@@ -164,7 +164,7 @@ test "a target that changes at any moment isn't corrected from an older sample" 
   (blade, rollers) = (Blade(3, 200), Rollers(3, 0, 1))
   layout = layout_of(3, 1, List.filled_by(3, i => page_at("p{i}", 0, i, 1.40, [50])))
   var press = Press(blade, rollers, delay), onlooker = Onlooker(layout, rollers)
-  press.preset(Job("june", copies, layout))
+  press.preset(Job("june", copies, [layout]))
   onlooker.watch(edit press, layout, sheets)
 
   press.retarget("june", "p1", 1.50, 0.05)

@@ -1,4 +1,4 @@
-// One page of a sheet: where it lies, how much ink it takes, and what color it asks for.
+// One page of a sheet, in one ink: where it lies, how much it takes, and what color it asks for.
 import ./ink { Density }
 
 pub type Name = Text where is_name(it)
@@ -36,6 +36,10 @@ pub fn Page.lightest(self) -> Density { @target - @tolerance }
 pub fn Page.darkest(self) -> Density { @target + @tolerance }
 
 pub fn Page.accepts(self, density: Density) -> Bool { @lightest() <= density <= @darkest() }
+
+pub fn Page.has_same_place(self, other: Page) -> Bool {
+  @row == other.row and @first_strip == other.first_strip and @coverage.size == other.coverage.size
+}
 
 pub fn Page.overlaps(self, other: Page) -> Bool {
   @row == other.row and @first_strip < other.end_strip() and other.first_strip < @end_strip()

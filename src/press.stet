@@ -5,8 +5,8 @@ import ./blade {
 }
 import ./estimate
 import ./ink { Density }
-import ./job { has_same_order, Job }
-import ./layout { is_retargeted, is_within_tolerance, Layout }
+import ./job { has_same_order, Job, retargets_one_ink }
+import ./layout { is_within_tolerance, Layout }
 import ./misses { Forecast }
 import ./page { Name, Target, Tolerance }
 import ./planner
@@ -71,7 +71,7 @@ pub type Press {
   // A change to any page is noted too, and no sample from before it stays in hand.
   claim every method except [preset, cancel] {
     @retargeted_at == @printed()
-      or (@retargeted_at == old @retargeted_at and @job?.layout == (old @job)?.layout)
+      or (@retargeted_at == old @retargeted_at and @job?.layouts == (old @job)?.layouts)
   }
   claim @retargeted_at <= @printed()
   claim if @sampler.in_hand is some(sample) { @is_since_last_target(sample) }
@@ -89,7 +89,7 @@ spec fn Press.is_keeping_track_of_waste(self) -> Bool {
     and @wasted_in_a_row <= @fruitless_waste + @sampler.delay
     and if @job is some(job) and not job.is_filled() and @sampler.in_hand is some(sample) {
       @printed() - sample.number < @sampler.delay
-        and if is_within_tolerance(job.layout.pages, sample.densities) {
+        and if is_within_tolerance(job.layouts[0].pages, sample.densities) {
           @wasted_in_a_row <= @printed() - sample.number
         }
     }
@@ -146,18 +146,18 @@ pub fn Press.preset(edit self, take job: Job) {
   require job.good == 0 and job.wasted == 0
 
   // A job with pages is accepted whenever the press is free.
-  claim succeeds == (not job.layout.pages.is_empty() and (old @job is none or old @is_filled()))
+  claim succeeds == (job.has_pages() and (old @job is none or old @is_filled()))
   claim if succeeds {
     @job == job and @sampler.changed_at == 0 and @sampler.in_hand is none and @printed() == 0
   } else {
     identical(self, old self)
   }
 
-  if job.layout.pages.is_empty() { fail Refusal.no_pages }
+  if not job.has_pages() { fail Refusal.no_pages }
   if @job is some(current) and not current.is_filled() { fail Refusal.busy }
 
-  _ = planner.preset(edit @blade, job.layout)
-  @coverage = job.layout.coverage()
+  _ = planner.preset(edit @blade, job.layouts[0])
+  @coverage = job.layouts[0].coverage()
   @job = job
   @job_number += 1
   @last_sheet = none
@@ -171,11 +171,11 @@ pub fn Press.preset(edit self, take job: Job) {
 // A new target takes effect with the next sheet. No key moves until a sample is judged by it.
 pub fn Press.retarget(edit self, name: Name, page: Name, target: Target, tolerance: Tolerance) {
   // Any page of the job can be given a new color. That changes no other page, count or key.
-  claim succeeds == (old @job is some(job) and job.name == name and job.layout.has_page(page))
+  claim succeeds == (old @job is some(job) and job.name == name and job.layouts[0].has_page(page))
   claim if succeeds {
     old @job is some(before)
       and @job is some(after)
-      and is_retargeted(before.layout, after.layout, page, target, tolerance)
+      and retargets_one_ink(before.layouts, after.layouts, 0, page, target, tolerance)
       and has_same_order(before, after)
       and (after.good, after.wasted) == (before.good, before.wasted)
       and @blade == old @blade
@@ -188,7 +188,7 @@ pub fn Press.retarget(edit self, name: Name, page: Name, target: Target, toleran
 
   edit job = @job else fail Refusal.no_such_job
   if job.name != name { fail Refusal.no_such_job }
-  job.retarget(page, target, tolerance)
+  job.retarget(0, page, target, tolerance)
   @sampler.resample()
   @retargeted_at = proof_only(@printed())
 }
@@ -217,10 +217,10 @@ spec fn has_counted_sheets(before: Press, after: Press) -> Bool {
   before.job is some(was)
     and after.job is some(now)
     and has_same_order(was, now)
-    and now.layout == was.layout
+    and now.layouts == was.layouts
     and before.history.size <= after.history.size
     and after.history[..before.history.size] == before.history
-    and now.good - was.good == good_among(after.history[before.history.size..], was.layout)
+    and now.good - was.good == good_among(after.history[before.history.size..], was.layouts[0])
 }
 
 spec fn good_among(sheets: [Sheet], layout: Layout) -> Int {
@@ -264,8 +264,8 @@ pub fn Press.print(edit self, limit: Size) -> Event? {
   claim if result is some(:corrected(sample, _)) {
     old @retargeted_at < sample <= @history.size - @sampler.delay
       and @job is some(job)
-      and not is_within_tolerance(job.layout.pages, @history[sample - 1].densities)
-      and @blade == plan_correction(old @blade, job.layout, @history[sample - 1]).blade
+      and not is_within_tolerance(job.layouts[0].pages, @history[sample - 1].densities)
+      and @blade == plan_correction(old @blade, job.layouts[0], @history[sample - 1]).blade
   }
 
   // Nothing is printed for an order that has been filled.
@@ -291,7 +291,7 @@ fn Press.print_sheet(edit self) -> Event? {
   claim old @job is some(before)
     and @job is some(after)
     and @last_sheet is some(sheet)
-    and if is_within_tolerance(before.layout.pages, sheet.densities) {
+    and if is_within_tolerance(before.layouts[0].pages, sheet.densities) {
       after.good == before.good + 1 and after.wasted == before.wasted
     } else {
       after.good == before.good and after.wasted == before.wasted + 1
@@ -301,7 +301,7 @@ fn Press.print_sheet(edit self) -> Event? {
   sheet = Sheet { number: @printed() + 1, densities: ink.readings(@rollers.film) }
   edit job = @job else panic("there's a job to print")
   wasted_before = job.wasted
-  job.count(sheet.densities)
+  job.count([sheet.densities])
   is_waste = job.wasted > wasted_before
   if is_waste { @fruitless_waste += 1 }
   @last_sheet = sheet
@@ -327,19 +327,20 @@ fn Press.print_sheet(edit self) -> Event? {
 // Moves the keys to make up for what a sample shows. They're left alone while the color is good.
 fn Press.correct(edit self, sample: Sheet) -> Event? {
   proved require sample.number > @sampler.changed_at + settle_sheets
-  proved require if @job is some(job) and is_within_tolerance(job.layout.pages, sample.densities) {
+  proved require if @job is some(job)
+      and is_within_tolerance(job.layouts[0].pages, sample.densities) {
     @wasted_in_a_row <= @sampler.delay
   }
 
   job = @job else panic("there's a job to correct")
-  if job.layout.accepts(sample.densities) {
+  if job.layouts[0].accepts(sample.densities) {
     @fruitless_waste = 0
     return none
   }
 
-  plan = plan_correction(@blade, job.layout, sample)
-  if not is_worth_trying(job.layout, sample.densities, plan.densities) {
-    if not @is_too_close_to_call(job.layout, sample, plan) { return :stalled }
+  plan = plan_correction(@blade, job.layouts[0], sample)
+  if not is_worth_trying(job.layouts[0], sample.densities, plan.densities) {
+    if not @is_too_close_to_call(job.layouts[0], sample, plan) { return :stalled }
     @sampler.resample_at_rest()
     return none
   }
@@ -374,7 +375,7 @@ fn Press.is_too_close_to_call(self, layout: Layout, sample: Sheet, plan: Forecas
 // Says how well the press could print a job, without moving a key. It goes by the latest sample if
 // that's still current, and otherwise by the layout alone, which can't show wear.
 pub fn Press.forecast(self, name: Name) -> Forecast {
-  layout = @job_named(name).layout
+  layout = @job_named(name).layouts[0]
   sample = @sampler.measured else return plan_preset(@blade, layout)
   if layout.accepts(sample.densities) {
     return Forecast { blade: @blade, densities: sample.densities, basis: :sample }

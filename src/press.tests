@@ -28,7 +28,7 @@ test "if some setting of the worn keys prints a job, the press finds it" (
 ) {
   (blade, rollers) = (Blade(12, bend), Rollers(12, wear, Int(seed)))
   var press = Press(blade, rollers, delay)
-  press.preset(Job("june", 400, printable_layout(blade, Int(seed), rollers)))
+  press.preset(Job("june", 400, [printable_layout(blade, Int(seed), rollers)]))
   expect press.run(2000).last() == :filled
 }
 
@@ -40,7 +40,7 @@ test "an unworn press reaches any new targets that it can print, however exactin
   (blade, layout) = exacting_job(12, bend, Int(seed))
   var press = Press(blade, Rollers(12, 0, 1), delay)
   loose = layout.pages.map(page => Page { ..page, target: 1.40, tolerance: 0.40 })
-  press.preset(Job("june", 1000, layout_of(12, 2, loose)))
+  press.preset(Job("june", 1000, [layout_of(12, 2, loose)]))
   _ = press.run(300)
   for page in layout.pages {
     press.retarget("june", page.name, page.target, page.tolerance)
@@ -57,7 +57,7 @@ test "an unworn press reaches any new targets that it can print, however exactin
 fn expect_exacting_job_filled(key_count: KeyCount, bend: RoomyBend, seed: Int) {
   (blade, layout) = exacting_job(key_count, bend, seed)
   var press = Press(blade, Rollers(key_count, 0, 1), 30)
-  press.preset(Job("june", 200, layout))
+  press.preset(Job("june", 200, [layout]))
   expect misses.find(layout, press.forecast("june")) == []
   expect press.run(2000).last() == :filled
 }
@@ -101,7 +101,7 @@ test "a job that the keys print where they are is never stopped, or reported as 
   (seed, wear, delay) = (each(0..100), each(0, 25), each(1, 30, 100))
   (idle, layout) = locked_job(seed, wear, delay)
   var press = copy idle
-  press.preset(Job("june", 500, layout))
+  press.preset(Job("june", 500, [layout]))
   for _ in 0..20 {
     expect press.run(20) == []
 
@@ -116,7 +116,7 @@ test "nor is it reported as a miss if its targets arrive while it's being printe
   (idle, layout) = locked_job(each(0..100), 0, 30)
   var press = copy idle
   loose = layout.pages.map(page => Page { ..page, tolerance: 0.40 })
-  press.preset(Job("june", 500, layout_of(4, 1, loose)))
+  press.preset(Job("june", 500, [layout_of(4, 1, loose)]))
   _ = press.run(each(160, 190, 260))
   for page in layout.pages {
     press.retarget("june", page.name, page.target, page.tolerance)
@@ -137,13 +137,13 @@ test "a worn press prints a gown whose limit just meets the text's, whatever the
   ])
 
   var press = Press(Blade(8, 200), Rollers(8, 10, seed), 30)
-  press.preset(Job("june", 400, layout))
+  press.preset(Job("june", 400, [layout]))
   expect press.run(3000).last() == :filled
 }
 
 fn press_with(layout: Layout, ordered: job.SheetCount) -> Press {
   var press = Press(Blade(layout.strip_count, 200), Rollers(layout.strip_count, 20, 1), 30)
-  press.preset(Job("june", ordered, layout))
+  press.preset(Job("june", ordered, [layout]))
   press
 }
 
@@ -193,7 +193,7 @@ test "any job that's left alone is filled or stops, and so is each new try" (
 ) {
   (blade, layout) = careless_job(key_count, bend, Int(seed))
   var press = Press(blade, Rollers(key_count, wear, Int(seed) + 1), delay)
-  press.preset(Job("june", 500, layout))
+  press.preset(Job("june", 500, [layout]))
   for _ in 0..2 {
     before = copy press.job_named("june")
     ending = press.run(10_000).last()
@@ -243,7 +243,7 @@ type Logbook {
 const photo_copies = 3000
 
 fn photo_job() -> Job {
-  Job("june", photo_copies, layout_of(4, 1, [page_at("photo", 0, 0, 1.40, [90, 60, 0, 5])]))
+  Job("june", photo_copies, [layout_of(4, 1, [page_at("photo", 0, 0, 1.40, [90, 60, 0, 5])])])
 }
 
 fn Logbook.watch_one_sheet(edit self, edit press: Press) {
@@ -264,7 +264,7 @@ fn Logbook.watch_one_sheet(edit self, edit press: Press) {
 
   // The sample is the one that the new openings came from, and waiting longer would have shown
   // the same color.
-  layout = press.job_named("june").layout
+  layout = press.job_named("june").layouts[0]
   sheet = Sheet { number: sample, densities: @sheets[sample - 1] }
   expect press.blade == plan_correction(before, layout, sheet).blade
   var rollers = copy press.rollers

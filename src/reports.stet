@@ -27,7 +27,7 @@ pub fn counts(job: Job) -> Text {
 
 // Reports the color of the last sheet, strip by strip.
 pub fn strips(press: Press, name: Name) -> Text {
-  layout = press.job_named(name).layout
+  layout = press.job_named(name).layouts[0]
   var reply = ""
   for strip, coverage in layout.coverage() {
     density = press.last_sheet.map(sheet => sheet.densities[strip])
@@ -47,7 +47,7 @@ pub fn strips(press: Press, name: Name) -> Text {
 }
 
 pub fn conflict_list(press: Press, name: Name) -> Text {
-  layout = press.job_named(name).layout
+  layout = press.job_named(name).layouts[0]
   found = clashes(layout)
   var reply = ""
   for clash in found {

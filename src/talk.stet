@@ -57,11 +57,11 @@ fn respond(edit connection: listener.Connection, edit draft: Job?, take request:
       shared_state.change(Shared, (press, _) => press.set_lock(key, is_locked))
     :job(name, ordered, rows) => {
       strip_count = shared_state.read(Shared, press => press.blade.key_count())
-      draft = Job(name, ordered, Layout(strip_count, rows))
+      draft = Job(name, ordered, [Layout(strip_count, rows)])
     }
     :page(page) => {
       edit job = draft else fail Refusal.no_draft
-      job.add_page(page)
+      job.add_page(0, page)
     }
     :preset => {
       job = draft else fail Refusal.no_draft
@@ -70,7 +70,7 @@ fn respond(edit connection: listener.Connection, edit draft: Job?, take request:
     }
     :retarget(name, page, target, tolerance) => return shared_state.change(Shared, (press, _) => {
       press.retarget(name, page, target, tolerance)
-      reports.pages_in_line(press.job_named(name).layout, page)
+      reports.pages_in_line(press.job_named(name).layouts[0], page)
     })
     :cancel(name) => {
       job = shared_state.change(Shared, (press, _) => press.cancel(name))
