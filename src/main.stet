@@ -27,7 +27,7 @@ fn main() {
   options = cli.read<Options>("press")
   blade = Blade(options.keys, options.bend)
   rollers = Rollers(options.keys, options.wear, options.seed)
-  with Shared = shared_state.new(Press(blade, rollers, options.delay)) {
+  with Shared = shared_state.new(Press([blade], [rollers], options.delay)) {
     has_listened = listener.serve(
       options.listen.host,
       options.listen.port,

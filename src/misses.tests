@@ -201,7 +201,7 @@ fn Trial.expect_rivals(self, miss: Miss) {
 }
 
 fn expect_true_report(press: Press) {
-  (layout, forecast) = (press.job_named("june").layouts[0], press.forecast("june"))
+  (layout, forecast) = (press.job_named("june").layouts[0], press.forecast("june", 0))
   (trial, found) = (Trial(layout, forecast.blade), find(layout, forecast))
   trial.expect_pages(found, forecast.densities)
   for miss in found {
@@ -213,7 +213,7 @@ fn expect_true_report(press: Press) {
 // Checks the report from the layout alone, and then the one from a sample.
 fn expect_true_reports(key_count: SomeKeys, bend: Bend, seed: Int) {
   (blade, layout) = careless_job(key_count, bend, seed)
-  var press = Press(blade, Rollers(key_count, 0, 1), 30)
+  var press = Press([blade], [Rollers(key_count, 0, 1)], 30)
   press.preset(Job("june", 1000, [layout]))
   expect_true_report(press)
   _ = press.print(181)
@@ -234,13 +234,13 @@ test "on any job, the misses are the pages that come out wrong, with true causes
 fn expect_worn_forecast(key_count: SomeKeys, bend: Bend, wear: Wear, seed: Int, target: Target) {
   (blade, layout) = careless_job(key_count, bend, seed)
   worn = Rollers(key_count, wear, seed + 1)
-  var press = Press(blade, worn, 1)
+  var press = Press([blade], [worn], 1)
   press.preset(Job("june", 1000, [layout]))
   _ = press.print(152)
   sample = copy press.sampler.measured else return  // That sample led to a correction.
-  for page in layout.pages { press.retarget("june", page.name, target, 0.05) }
+  for page in layout.pages { press.retarget("june", 0, page.name, target, 0.05) }
 
-  forecast = press.forecast("june")
+  forecast = press.forecast("june", 0)
   if forecast.basis is :layout {
     // The sample was too close to call, and that's only ever settled in the job's favor.
     expect find(press.job_named("june").layouts[0], forecast) == []
@@ -249,12 +249,12 @@ fn expect_worn_forecast(key_count: SomeKeys, bend: Bend, wear: Wear, seed: Int, 
 
   moves: List<Opening> = List.filled_by(
     key_count,
-    i => (forecast.blade.keys[i].opening - press.blade.keys[i].opening).abs(),
+    i => (forecast.blade.keys[i].opening - press.blades[0].keys[i].opening).abs(),
   )
   moved_ink = settled_film(Rollers(key_count, 0, 1), moves, layout)
   for strip, film in settled_film(worn, forecast.blade.openings(), layout) {
     // The sample itself may be off by one reading.
-    sampled = ink.to_float(sample.densities[strip])
+    sampled = ink.to_float(sample.densities[0][strip])
     unread = ink.film_for(sampled + 0.0099) - ink.film_for(sampled)
     doubt = F64(wear) / 100.0 * moved_ink[strip] + unread
     expect forecast.densities[strip] >= 0

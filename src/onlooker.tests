@@ -42,7 +42,7 @@ fn Onlooker.is_good(self, densities: [Density]) -> Bool {
 fn Onlooker.watch(edit self, edit press: Press, layout: Layout, sheets: Size) {
   coverage = layout.coverage()
   for _ in 0..sheets {
-    before = copy press.blade
+    before = copy press.blades[0]
     event = press.print(1)
     if @good == copies {
       expect event == :filled and press.printed() == @sheets.size
@@ -51,15 +51,15 @@ fn Onlooker.watch(edit self, edit press: Press, layout: Layout, sheets: Size) {
 
     @rollers.turn(before.openings(), coverage)
     densities = ink.readings(@rollers.film)
-    expect press.last_sheet?.densities == densities
+    expect press.last_sheet?.densities == [densities]
     if @is_good(densities) { @good += 1 }
     @sheets.push(densities)
     if event is some(:corrected(sample, _)) {
       @expect_fair_sample(sample, before, layout, press.sampler.delay)
-      expect press.blade == @correction_afresh(sample, before, layout, press.sampler.delay)
+      expect press.blades[0] == @correction_afresh(sample, before, layout, press.sampler.delay)
       @note_change()
     } else {
-      expect press.blade == before
+      expect press.blades[0] == before
     }
   }
 }
@@ -87,14 +87,14 @@ fn Onlooker.correction_afresh(
   for _ in @last_change..sample - 151 { rollers.turn(blade.openings(), layout.coverage()) }
 
   // Its keys are locked for the preset, so that they stay where they are.
-  var fresh = Press(blade, rollers, delay)
-  for key in 0..blade.keys.size { fresh.set_lock(key, true) }
+  var fresh = Press([blade], [rollers], delay)
+  for key in 0..blade.keys.size { fresh.set_lock(0, key, true) }
 
   fresh.preset(Job("june", copies, [layout_of(layout.strip_count, layout.row_count, @pages)]))
-  for i, key in blade.keys { fresh.set_lock(i, key.is_locked) }
+  for i, key in blade.keys { fresh.set_lock(0, i, key.is_locked) }
 
   expect fresh.print(151 + delay) is some(:corrected(151, _))
-  copy fresh.blade
+  copy fresh.blades[0]
 }
 
 type KeyCount = Int where 1 <= it <= 8
@@ -126,23 +126,23 @@ test "on any layout, every sheet is counted fairly and every correction is from 
   first_seed: u32,
 ) {
   (blade, rollers) = (Blade(key_count, bend), Rollers(key_count, wear, 1))
-  var press = Press(blade, rollers, delay), layout = any_layout(blade, rollers, Int(first_seed))
+  var press = Press([blade], [rollers], delay), layout = any_layout(blade, rollers, Int(first_seed))
   var onlooker = Onlooker(layout, rollers)
   press.preset(Job("june", copies, [layout]))
   onlooker.watch(edit press, layout, 150)
   for (action, sheets) in shift {
-    before = copy press.blade
+    before = copy press.blades[0]
     match action {
       :set(key, opening) => {
-        press.set_key(key % key_count, opening) catch :locked {}
-        if press.blade != before { onlooker.note_change() }
+        press.set_key(0, key % key_count, opening) catch :locked {}
+        if press.blades[0] != before { onlooker.note_change() }
       }
-      :set_lock(key, is_locked) => press.set_lock(key % key_count, is_locked)
+      :set_lock(key, is_locked) => press.set_lock(0, key % key_count, is_locked)
       :retarget(index, hundredths, tolerance) => {
         edit page = onlooker.pages[index % layout.pages.size]
         page.target = (page.target + Density.units(hundredths)).clamp(0, 2.50)
         page.tolerance = tolerance
-        press.retarget("june", page.name, page.target, tolerance)
+        press.retarget("june", 0, page.name, page.target, tolerance)
         onlooker.last_retarget = onlooker.sheets.size
       }
       :new_job(seed) => {
@@ -163,11 +163,11 @@ test "a target that changes at any moment isn't corrected from an older sample" 
   (delay, sheets) = (each(1, 7), each(145..=170))
   (blade, rollers) = (Blade(3, 200), Rollers(3, 0, 1))
   layout = layout_of(3, 1, List.filled_by(3, i => page_at("p{i}", 0, i, 1.40, [50])))
-  var press = Press(blade, rollers, delay), onlooker = Onlooker(layout, rollers)
+  var press = Press([blade], [rollers], delay), onlooker = Onlooker(layout, rollers)
   press.preset(Job("june", copies, [layout]))
   onlooker.watch(edit press, layout, sheets)
 
-  press.retarget("june", "p1", 1.50, 0.05)
+  press.retarget("june", 0, "p1", 1.50, 0.05)
   onlooker.pages[1].target = 1.50
   onlooker.last_retarget = sheets
   onlooker.watch(edit press, layout, 400)

@@ -1,11 +1,13 @@
 // The press as a whole: its keys, its rollers, the job that's on it, and the loop that corrects it.
+// An ink is known here by its position, which is the same in every list of blades, rollers, layouts
+// and densities.
 import ./blade {
   Blade, can_reach, has_moved, has_same_locks, keeps_locked_keys, only_drags, Opening,
   sets_one_lock,
 }
 import ./estimate
-import ./ink { Density }
-import ./job { has_same_order, Job, retargets_one_ink }
+import ./ink { Density, reading, readings }
+import ./job { has_same_order, is_good_sheet, Job, retargets_one_ink }
 import ./layout { is_within_tolerance, Layout }
 import ./misses { Forecast }
 import ./page { Name, Target, Tolerance }
@@ -27,13 +29,13 @@ const max_wasted_in_a_row = 2_100
 const promised_wait = 150
 
 pub type Press {
-  pub readonly blade: Blade,
+  pub readonly blades: List<Blade>,
   pub readonly job: Job? = none,
   pub readonly job_number: Size = 0,  // This tells apart two jobs that have the same name.
   pub readonly last_sheet: Sheet? = none,
   pub readonly sampler: Sampler,
-  rollers: Rollers,
-  coverage: List<F64> = [],                // The job's coverage, which every sheet needs.
+  rollers: List<Rollers>,
+  coverage: List<List<F64>> = [],          // The job's coverage, which every sheet needs.
   pub readonly fruitless_waste: Size = 0,  // Sheets wasted since the last good sample or stop.
 
   // Only proofs see these, so they take no memory. Each starts again with a new job.
@@ -42,6 +44,7 @@ pub type Press {
   wasted_in_a_row: ProofOnly<Size> = proof_only(0),  // Sheets since the last good one or stop.
 }
   claim @history.size == @printed() and @last_sheet == @history.last()
+  claim if @job is some(job) { job.layouts.size == @blades.size }
 
   // Every sheet that has been printed is counted once, as good or as waste.
   claim if @job is some(job) { job.good + job.wasted == @printed() }
@@ -51,18 +54,26 @@ pub type Press {
     if old @job is not none { has_counted_sheets(old self, self) }
   }
 
-  // The blade's limit is the one that the press was built with.
-  claim every method { @blade.bend == old @blade.bend }
+  // Each blade's limit is the one that the press was built with.
+  claim every method { @blades.size == old @blades.size }
+  claim every method {
+    every ink, blade in old @blades { @blades[ink].bend == blade.bend }
+  }
 
   // A locked key never moves, whatever the press is doing.
-  claim every method { keeps_locked_keys(old @blade.keys, @blade.keys) }
+  claim every method {
+    every ink, blade in old @blades { keeps_locked_keys(blade.keys, @blades[ink].keys) }
+  }
 
   // Nothing but `set_lock` unlocks a key.
-  claim every method except [set_lock] { has_same_locks(old @blade.keys, @blade.keys) }
+  claim every method except [set_lock] {
+    every ink, blade in old @blades { has_same_locks(blade.keys, @blades[ink].keys) }
+  }
 
-  // Whenever a key moves, the wait for a usable sample begins again. Only a new job shortens it.
+  // Whenever a key of any ink moves, the wait for a usable sample begins again. Only a new job
+  // shortens it.
   claim every method {
-    if has_moved(old @blade.keys, @blade.keys) { @sampler.changed_at == @printed() }
+    if has_any_moved(old @blades, @blades) { @sampler.changed_at == @printed() }
   }
   claim every method except [preset] {
     @sampler.changed_at == old @sampler.changed_at or @sampler.changed_at == @printed()
@@ -89,7 +100,7 @@ spec fn Press.is_keeping_track_of_waste(self) -> Bool {
     and @wasted_in_a_row <= @fruitless_waste + @sampler.delay
     and if @job is some(job) and not job.is_filled() and @sampler.in_hand is some(sample) {
       @printed() - sample.number < @sampler.delay
-        and if is_within_tolerance(job.layouts[0].pages, sample.densities) {
+        and if is_good_sheet(job.layouts, sample.densities) {
           @wasted_in_a_row <= @printed() - sample.number
         }
     }
@@ -100,10 +111,22 @@ spec fn Press.is_since_last_target(self, sheet: Sheet) -> Bool {
   @retargeted_at < sheet.number <= @history.size and sheet == @history[sheet.number - 1]
 }
 
-pub fn Press.new(take blade: Blade, take rollers: Rollers, delay: Delay) -> Press {
-  require rollers.film.size == blade.keys.size
+spec fn has_any_moved(before: [Blade], after: [Blade]) -> Bool {
+  after.size != before.size or any ink, blade in before { has_moved(blade.keys, after[ink].keys) }
+}
 
-  Press { blade, sampler: Sampler(delay), rollers }
+// Every other ink's keys and locks are as they were.
+spec fn keeps_other_inks(before: [Blade], after: [Blade], ink: Size) -> Bool {
+  after.size == before.size and every i in 0..before.size { i == ink or after[i] == before[i] }
+}
+
+pub fn Press.new(take blades: List<Blade>, take rollers: List<Rollers>, delay: Delay) -> Press {
+  require 0 < blades.size == rollers.size
+  require every ink, blade in blades {
+    rollers[ink].film.size == blade.keys.size == blades[0].keys.size
+  }
+
+  Press { blades, sampler: Sampler(delay), rollers }
 }
 
 // Returns how many of the job's sheets have been printed, good or not.
@@ -111,26 +134,32 @@ pub fn Press.printed(self) -> Size { @last_sheet?.number else 0 }
 
 // ## Keys
 
-pub fn Press.set_key(edit self, key: Size, opening: Opening) {
+pub fn Press.set_key(edit self, ink: Size, key: Size, opening: Opening) {
+  require ink < @blades.size
+
   // A key goes where it's told, unless a lock is in the way.
-  claim succeeds == can_reach(old @blade, key, opening)
-  claim if succeeds { @blade.keys[key].opening == opening } else { identical(self, old self) }
+  claim succeeds == can_reach(old @blades[ink], key, opening)
+  claim if succeeds { @blades[ink].keys[key].opening == opening } else { identical(self, old self) }
 
-  // No other key moves further than the blade drags it.
-  claim if succeeds { only_drags(old @blade, @blade, key, opening) }
+  // No other key moves further than the blade drags it, and no page changes.
+  claim if succeeds { only_drags(old @blades[ink], @blades[ink], key, opening) }
+  claim keeps_other_inks(old @blades, @blades, ink) and @job == old @job
 
-  before = copy @blade.keys
-  @blade.set(key, opening)
-  if @blade.keys != before { @sampler.note_change(@printed()) }
+  before = copy @blades[ink].keys
+  @blades[ink].set(key, opening)
+  if @blades[ink].keys != before { @sampler.note_change(@printed()) }
 }
 
-pub fn Press.set_lock(edit self, key: Size, is_locked: Bool) {
-  // Any key can be locked or freed, and nothing else changes.
-  claim succeeds == (key < old @blade.keys.size)
-  claim sets_one_lock(old @blade.keys, @blade.keys, key, is_locked)
-  claim identical(self, Press { ..old self, blade: @blade })
+pub fn Press.set_lock(edit self, ink: Size, key: Size, is_locked: Bool) {
+  require ink < @blades.size
 
-  @blade.set_lock(key, is_locked)
+  // Any key can be locked or freed, and nothing else changes.
+  claim succeeds == (key < old @blades[ink].keys.size)
+  claim sets_one_lock(old @blades[ink].keys, @blades[ink].keys, key, is_locked)
+  claim keeps_other_inks(old @blades, @blades, ink)
+  claim identical(self, Press { ..old self, blades: @blades })
+
+  @blades[ink].set_lock(key, is_locked)
 }
 
 // ## Jobs
@@ -141,9 +170,9 @@ pub fn Press.job_named(self, name: Name) -> read Job {
   fail Refusal.no_such_job
 }
 
-// Puts a job's plates on the press, and presets the keys from its layout.
+// Puts a job's plates on the press, and presets the keys from its layouts.
 pub fn Press.preset(edit self, take job: Job) {
-  require job.good == 0 and job.wasted == 0
+  require job.good == 0 and job.wasted == 0 and job.layouts.size == @blades.size
 
   // A job with pages is accepted whenever the press is free.
   claim succeeds == (job.has_pages() and (old @job is none or old @is_filled()))
@@ -156,8 +185,9 @@ pub fn Press.preset(edit self, take job: Job) {
   if not job.has_pages() { fail Refusal.no_pages }
   if @job is some(current) and not current.is_filled() { fail Refusal.busy }
 
-  _ = planner.preset(edit @blade, job.layouts[0])
-  @coverage = job.layouts[0].coverage()
+  for ink, layout in job.layouts { _ = planner.preset(edit @blades[ink], layout) }
+
+  @coverage = job.layouts.map(layout => layout.coverage())
   @job = job
   @job_number += 1
   @last_sheet = none
@@ -169,16 +199,26 @@ pub fn Press.preset(edit self, take job: Job) {
 }
 
 // A new target takes effect with the next sheet. No key moves until a sample is judged by it.
-pub fn Press.retarget(edit self, name: Name, page: Name, target: Target, tolerance: Tolerance) {
-  // Any page of the job can be given a new color. That changes no other page, count or key.
-  claim succeeds == (old @job is some(job) and job.name == name and job.layouts[0].has_page(page))
+pub fn Press.retarget(
+  edit self,
+  name: Name,
+  ink: Size,
+  page: Name,
+  target: Target,
+  tolerance: Tolerance,
+) {
+  require ink < @blades.size
+
+  // Any page of the job can be given a new color, in any ink that it has. That changes no other
+  // page, ink, count or key.
+  claim succeeds == (old @job is some(job) and job.name == name and job.layouts[ink].has_page(page))
   claim if succeeds {
     old @job is some(before)
       and @job is some(after)
-      and retargets_one_ink(before.layouts, after.layouts, 0, page, target, tolerance)
+      and retargets_one_ink(before.layouts, after.layouts, ink, page, target, tolerance)
       and has_same_order(before, after)
       and (after.good, after.wasted) == (before.good, before.wasted)
-      and @blade == old @blade
+      and @blades == old @blades
       and @history == old @history
   } else {
     identical(self, old self)
@@ -188,7 +228,7 @@ pub fn Press.retarget(edit self, name: Name, page: Name, target: Target, toleran
 
   edit job = @job else fail Refusal.no_such_job
   if job.name != name { fail Refusal.no_such_job }
-  job.retarget(0, page, target, tolerance)
+  job.retarget(ink, page, target, tolerance)
   @sampler.resample()
   @retargeted_at = proof_only(@printed())
 }
@@ -206,9 +246,9 @@ pub fn Press.cancel(edit self, name: Name) -> Job {
 // ## Printing
 
 pub type Event =
-  | corrected(sample: Size, keys_moved: Size)
+  | corrected(sample: Size, keys_moved: List<Size?>)  // It's none for an ink that's left alone.
   | filled
-  | stalled  // The color is out of tolerance, and no move of the keys would help.
+  | stalled  // An ink is out of tolerance, and no move of its keys would help.
   | gave_up  // Too many sheets were wasted without a good sample.
 
 // The same job is on the press, with some more sheets printed. Its good sheets have grown by just
@@ -220,11 +260,11 @@ spec fn has_counted_sheets(before: Press, after: Press) -> Bool {
     and now.layouts == was.layouts
     and before.history.size <= after.history.size
     and after.history[..before.history.size] == before.history
-    and now.good - was.good == good_among(after.history[before.history.size..], was.layouts[0])
+    and now.good - was.good == good_among(after.history[before.history.size..], was.layouts)
 }
 
-spec fn good_among(sheets: [Sheet], layout: Layout) -> Int {
-  sheets.count(sheet => is_within_tolerance(layout.pages, sheet.densities))
+spec fn good_among(sheets: [Sheet], layouts: [Layout]) -> Int {
+  sheets.count(sheet => is_good_sheet(layouts, sheet.densities))
 }
 
 // Each good sheet excuses one stretch of waste. Any more is carried forward in `wasted_in_a_row`,
@@ -255,17 +295,26 @@ pub fn Press.print(edit self, limit: Size) -> Event? {
   claim terminates
 
   // The keys only move for a sample that was printed after the last change took effect.
-  claim if has_moved(old @blade.keys, @blade.keys) {
+  claim if has_any_moved(old @blades, @blades) {
     result is some(:corrected(sample, _)) and sample > old @sampler.changed_at + promised_wait
   }
 
-  // That sample was printed after the last new target, and was out of tolerance. The new openings
-  // are worked out from it, and from no other sheet.
-  claim if result is some(:corrected(sample, _)) {
+  // That sample was printed after the last new target. Each ink that's corrected was out of
+  // tolerance on it, and its new openings are worked out from its own readings on that sheet alone.
+  // The other inks are left as they were.
+  claim if result is some(:corrected(sample, keys_moved)) {
     old @retargeted_at < sample <= @history.size - @sampler.delay
       and @job is some(job)
-      and not is_within_tolerance(job.layouts[0].pages, @history[sample - 1].densities)
-      and @blade == plan_correction(old @blade, job.layouts[0], @history[sample - 1]).blade
+      and keys_moved.size == @blades.size
+      and keys_moved.any(count => count is not none)
+      and every ink, measured in @history[sample - 1].densities {
+        if keys_moved[ink] is none {
+          @blades[ink] == old @blades[ink]
+        } else {
+          not is_within_tolerance(job.layouts[ink].pages, measured)
+            and @blades[ink] == plan_correction(old @blades[ink], job.layouts[ink], measured).blade
+        }
+      }
   }
 
   // Nothing is printed for an order that has been filled.
@@ -274,7 +323,7 @@ pub fn Press.print(edit self, limit: Size) -> Event? {
   if @is_filled() { return :filled }
   for done in 0..limit {
     invariant has_counted_sheets(old self, self) and @printed() == old @printed() + done
-    invariant @blade == old @blade and @sampler.changed_at == old @sampler.changed_at
+    invariant @blades == old @blades and @sampler.changed_at == old @sampler.changed_at
     invariant has_bounded_waste(old self, self, none)
 
     if @print_sheet() is some(event) { return event }
@@ -291,17 +340,18 @@ fn Press.print_sheet(edit self) -> Event? {
   claim old @job is some(before)
     and @job is some(after)
     and @last_sheet is some(sheet)
-    and if is_within_tolerance(before.layouts[0].pages, sheet.densities) {
+    and if is_good_sheet(before.layouts, sheet.densities) {
       after.good == before.good + 1 and after.wasted == before.wasted
     } else {
       after.good == before.good and after.wasted == before.wasted + 1
     }
 
-  @rollers.turn(@blade.openings(), @coverage)
-  sheet = Sheet { number: @printed() + 1, densities: ink.readings(@rollers.film) }
+  for ink, blade in @blades { @rollers[ink].turn(blade.openings(), @coverage[ink]) }
+
+  sheet = Sheet { number: @printed() + 1, densities: @rollers.map(each => readings(each.film)) }
   edit job = @job else panic("there's a job to print")
   wasted_before = job.wasted
-  job.count([sheet.densities])
+  job.count(sheet.densities)
   is_waste = job.wasted > wasted_before
   if is_waste { @fruitless_waste += 1 }
   @last_sheet = sheet
@@ -327,35 +377,54 @@ fn Press.print_sheet(edit self) -> Event? {
 // Moves the keys to make up for what a sample shows. They're left alone while the color is good.
 fn Press.correct(edit self, sample: Sheet) -> Event? {
   proved require sample.number > @sampler.changed_at + settle_sheets
-  proved require if @job is some(job)
-      and is_within_tolerance(job.layouts[0].pages, sample.densities) {
+  proved require if @job is some(job) and is_good_sheet(job.layouts, sample.densities) {
     @wasted_in_a_row <= @sampler.delay
   }
 
   job = @job else panic("there's a job to correct")
-  if job.layouts[0].accepts(sample.densities) {
+  if job.accepts(sample.densities) {
     @fruitless_waste = 0
     return none
   }
 
-  plan = plan_correction(@blade, job.layouts[0], sample)
-  if not is_worth_trying(job.layouts[0], sample.densities, plan.densities) {
-    if not @is_too_close_to_call(job.layouts[0], sample, plan) { return :stalled }
+  is_at_rest = @sampler.is_at_rest_by(sample)
+  remedies = List.filled_by(
+    @blades.size,
+    ink => remedy_for(@blades[ink], job.layouts[ink], sample.densities[ink], is_at_rest),
+  )
+  if remedies.any(remedy => remedy is :stall) { return :stalled }
+  if not remedies.any(remedy => remedy is :move_keys(_)) {
     @sampler.resample_at_rest()
     return none
   }
 
-  keys_moved = plan.blade.keys_moved_since(@blade)
-  @blade = plan.blade
+  var keys_moved: List<Size?> = List.filled(remedies.size, none)
+  for ink, remedy in remedies {
+    :move_keys(blade) = remedy else continue
+    keys_moved[ink] = blade.keys_moved_since(@blades[ink])
+    @blades[ink] = blade
+  }
+
   @sampler.note_change(@printed())
   :corrected(sample.number, keys_moved)
 }
 
-fn plan_correction(take blade: Blade, layout: Layout, sample: Sheet) -> Forecast {
-  film = planner.adjust(edit blade, layout, estimate.film(blade, layout, sample.densities))
+// What a sample would call for, if the press had just this one ink.
+type Remedy = leave_alone | move_keys(Blade) | look_again | stall
+
+fn remedy_for(blade: Blade, layout: Layout, measured: [Density], is_at_rest: Bool) -> Remedy {
+  if layout.accepts(measured) { return :leave_alone }
+
+  plan = plan_correction(blade, layout, measured)
+  if is_worth_trying(layout, measured, plan.densities) { return :move_keys(plan.blade) }
+  if is_too_close_to_call(layout, plan, is_at_rest) { :look_again } else { :stall }
+}
+
+fn plan_correction(take blade: Blade, layout: Layout, measured: [Density]) -> Forecast {
+  film = planner.adjust(edit blade, layout, estimate.film(blade, layout, measured))
 
   // The planner may expect to save more ink, by closing a worn key, than that key was giving.
-  Forecast { blade, densities: film.map(each => ink.reading(max(each, 0.0))), basis: :sample }
+  Forecast { blade, densities: film.map(each => reading(max(each, 0.0))), basis: :sample }
 }
 
 // A correction is worth its waste if it should make the sheet good, or would at least bring it
@@ -366,30 +435,29 @@ fn is_worth_trying(layout: Layout, measured: [Density], expected: [Density]) -> 
 
 // Until the ink is at rest, a sample may be one reading off. So it can't show that a plan misses by
 // so little.
-fn Press.is_too_close_to_call(self, layout: Layout, sample: Sheet, plan: Forecast) -> Bool {
-  not @sampler.is_at_rest_by(sample)
-    and not layout.accepts(plan.densities)
-    and layout.almost_accepts(plan.densities)
+fn is_too_close_to_call(layout: Layout, plan: Forecast, is_at_rest: Bool) -> Bool {
+  not is_at_rest and not layout.accepts(plan.densities) and layout.almost_accepts(plan.densities)
 }
 
-// Says how well the press could print a job, without moving a key. It goes by the latest sample if
-// that's still current, and otherwise by the layout alone, which can't show wear.
-pub fn Press.forecast(self, name: Name) -> Forecast {
-  layout = @job_named(name).layouts[0]
-  sample = @sampler.measured else return plan_preset(@blade, layout)
-  if layout.accepts(sample.densities) {
-    return Forecast { blade: @blade, densities: sample.densities, basis: :sample }
+// Says how well the press could print one of a job's inks, without moving a key. It goes by the
+// latest sample if that's still current, and otherwise by the layout alone, which can't show wear.
+pub fn Press.forecast(self, name: Name, ink: Size) -> Forecast {
+  (blade, layout) = (@blades[ink], @job_named(name).layouts[ink])
+  sample = @sampler.measured else return plan_preset(blade, layout)
+  measured = sample.densities[ink]
+  if layout.accepts(measured) {
+    return Forecast { blade, densities: measured, basis: :sample }
   }
 
-  plan = plan_correction(@blade, layout, sample)
-  if not @is_too_close_to_call(layout, sample, plan) { return plan }
+  plan = plan_correction(blade, layout, measured)
+  if not is_too_close_to_call(layout, plan, @sampler.is_at_rest_by(sample)) { return plan }
 
   // The job gets the benefit of the doubt, if its layout says that it can be printed.
-  second_opinion = plan_preset(@blade, layout)
+  second_opinion = plan_preset(blade, layout)
   if layout.accepts(second_opinion.densities) { second_opinion } else { plan }
 }
 
 fn plan_preset(take blade: Blade, layout: Layout) -> Forecast {
   film = planner.preset(edit blade, layout)
-  Forecast { blade, densities: ink.readings(film), basis: :layout }
+  Forecast { blade, densities: readings(film), basis: :layout }
 }

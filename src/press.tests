@@ -27,7 +27,7 @@ test "if some setting of the worn keys prints a job, the press finds it" (
   delay: Delay,
 ) {
   (blade, rollers) = (Blade(12, bend), Rollers(12, wear, Int(seed)))
-  var press = Press(blade, rollers, delay)
+  var press = Press([blade], [rollers], delay)
   press.preset(Job("june", 400, [printable_layout(blade, Int(seed), rollers)]))
   expect press.run(2000).last() == :filled
 }
@@ -38,15 +38,15 @@ test "an unworn press reaches any new targets that it can print, however exactin
   delay: Delay,
 ) {
   (blade, layout) = exacting_job(12, bend, Int(seed))
-  var press = Press(blade, Rollers(12, 0, 1), delay)
+  var press = Press([blade], [Rollers(12, 0, 1)], delay)
   loose = layout.pages.map(page => Page { ..page, target: 1.40, tolerance: 0.40 })
   press.preset(Job("june", 1000, [layout_of(12, 2, loose)]))
   _ = press.run(300)
   for page in layout.pages {
-    press.retarget("june", page.name, page.target, page.tolerance)
+    press.retarget("june", 0, page.name, page.target, page.tolerance)
   }
 
-  expect layout.accepts(press.forecast("june").densities)
+  expect layout.accepts(press.forecast("june", 0).densities)
   events = press.run(3000)
   expect events.last() == :filled
 
@@ -56,9 +56,9 @@ test "an unworn press reaches any new targets that it can print, however exactin
 
 fn expect_exacting_job_filled(key_count: KeyCount, bend: RoomyBend, seed: Int) {
   (blade, layout) = exacting_job(key_count, bend, seed)
-  var press = Press(blade, Rollers(key_count, 0, 1), 30)
+  var press = Press([blade], [Rollers(key_count, 0, 1)], 30)
   press.preset(Job("june", 200, [layout]))
-  expect misses.find(layout, press.forecast("june")) == []
+  expect misses.find(layout, press.forecast("june", 0)) == []
   expect press.run(2000).last() == :filled
 }
 
@@ -94,7 +94,7 @@ fn locked_job(seed: Int, wear: Wear, delay: Delay) -> (Press, Layout) {
     pages[i] = Page { ..pages[i], target, tolerance }
   }
 
-  (Press(blade, rollers, delay), layout_of(4, 1, pages))
+  (Press([blade], [rollers], delay), layout_of(4, 1, pages))
 }
 
 test "a job that the keys print where they are is never stopped, or reported as a miss" {
@@ -106,7 +106,7 @@ test "a job that the keys print where they are is never stopped, or reported as 
     expect press.run(20) == []
 
     // A forecast from the layout alone can't allow for wear.
-    expect wear > 0 or misses.find(layout, press.forecast("june")) == []
+    expect wear > 0 or misses.find(layout, press.forecast("june", 0)) == []
   }
 
   expect press.run(500) == [:filled]
@@ -119,10 +119,10 @@ test "nor is it reported as a miss if its targets arrive while it's being printe
   press.preset(Job("june", 500, [layout_of(4, 1, loose)]))
   _ = press.run(each(160, 190, 260))
   for page in layout.pages {
-    press.retarget("june", page.name, page.target, page.tolerance)
+    press.retarget("june", 0, page.name, page.target, page.tolerance)
   }
 
-  expect misses.find(layout, press.forecast("june")) == []
+  expect misses.find(layout, press.forecast("june", 0)) == []
   expect press.run(1000) == [:filled]
 }
 
@@ -136,13 +136,13 @@ test "a worn press prints a gown whose limit just meets the text's, whatever the
     page_at("shoes", 1, 4, 1.40, List.filled_by(4, _ => 30 + rng.below(31))),
   ])
 
-  var press = Press(Blade(8, 200), Rollers(8, 10, seed), 30)
+  var press = Press([Blade(8, 200)], [Rollers(8, 10, seed)], 30)
   press.preset(Job("june", 400, [layout]))
   expect press.run(3000).last() == :filled
 }
 
 fn press_with(layout: Layout, ordered: job.SheetCount) -> Press {
-  var press = Press(Blade(layout.strip_count, 200), Rollers(layout.strip_count, 20, 1), 30)
+  var press = Press([Blade(layout.strip_count, 200)], [Rollers(layout.strip_count, 20, 1)], 30)
   press.preset(Job("june", ordered, [layout]))
   press
 }
@@ -150,26 +150,26 @@ fn press_with(layout: Layout, ordered: job.SheetCount) -> Press {
 test "a job whose pages clash stalls once it has reached the best compromise" {
   pages = [page_at("photo", 0, 0, 1.60, [80, 80]), page_at("text", 1, 0, 1.20, [10, 10])]
   var press = press_with(layout_of(2, 2, pages), 100)
-  expect press.run(100_000) == [:corrected(151, 2), :stalled]
-  expect press.last_sheet == Sheet { number: 362, densities: [1.40, 1.40] }
+  expect press.run(100_000) == [:corrected(151, [2]), :stalled]
+  expect press.last_sheet == Sheet { number: 362, densities: [[1.40, 1.40]] }
   expect press.job?.good == 0
 }
 
 test "a lock that spoils the color stalls the press, and it recovers when the key is freed" {
   var press = press_with(layout_of(3, 1, [page_at("photo", 0, 0, 1.40, [50, 50, 50])]), 100)
-  press.set_key(1, 150)
-  press.set_lock(1, true)
+  press.set_key(0, 1, 150)
+  press.set_lock(0, 1, true)
   expect press.run(100_000).last() == :stalled
-  expect press.blade.keys[1].opening == 150
+  expect press.blades[0].keys[1].opening == 150
 
-  press.set_lock(1, false)
+  press.set_lock(0, 1, false)
   expect press.run(100_000).last() == :filled
 }
 
 test "the press gives up if someone keeps it from ever taking a sample" {
   var press = press_with(layout_of(1, 1, [page_at("photo", 0, 0, 1.40, [50])]), 100)
   for round in 1..=20 {
-    press.set_key(0, round)
+    press.set_key(0, 0, round)
     expect press.run(100) == if round < 20 { [] } else { [:gave_up] }
   }
 }
@@ -177,7 +177,7 @@ test "the press gives up if someone keeps it from ever taking a sample" {
 test "the press gives up if its target keeps changing before a sample comes back" {
   var press = press_with(layout_of(1, 1, [page_at("photo", 0, 0, 1.40, [50])]), 100)
   for round in 1..=100 {
-    press.retarget("june", "photo", Density.units(200 + round % 2), 0.05)
+    press.retarget("june", 0, "photo", Density.units(200 + round % 2), 0.05)
     expect press.run(20) == if round < 100 { [] } else { [:gave_up] }
   }
 }
@@ -192,7 +192,7 @@ test "any job that's left alone is filled or stops, and so is each new try" (
   delay: Delay,
 ) {
   (blade, layout) = careless_job(key_count, bend, Int(seed))
-  var press = Press(blade, Rollers(key_count, wear, Int(seed) + 1), delay)
+  var press = Press([blade], [Rollers(key_count, wear, Int(seed) + 1)], delay)
   press.preset(Job("june", 500, [layout]))
   for _ in 0..2 {
     before = copy press.job_named("june")
@@ -201,9 +201,9 @@ test "any job that's left alone is filled or stops, and so is each new try" (
 
     // After a stall, waiting wouldn't have helped, and the client can find out why.
     if ending == :stalled {
-      settled = ink.readings(settled_film(press.rollers, press.blade.openings(), layout))
+      settled = ink.readings(settled_film(press.rollers[0], press.blades[0].openings(), layout))
       expect not layout.accepts(settled)
-      expect conflicts.clashes(layout) != [] or misses.find(layout, press.forecast("june")) != []
+      expect conflicts.clashes(layout) != [] or misses.find(layout, press.forecast("june", 0)) != []
     }
 
     // The proof would allow a long stretch of waste after every good sheet. This allows only one.
@@ -218,6 +218,50 @@ test "good color is left alone, however long the run" {
   wasted = press.job?.wasted
   expect press.run(100_000) == [:filled]
   expect press.job?.wasted == wasted
+}
+
+// ## Several inks
+
+// Two unworn inks, with every key of the second locked at 114. Its text is thinly covered, and
+// reads 1.27 on sheet 151 and 1.28 in the end. The first ink's photograph is knocked off its color.
+fn two_inks_with_text_at(target: Target) -> Press {
+  var press = Press(List.filled(2, Blade(4, 200)), List.filled(2, Rollers(4, 0, 1)), 30)
+  for key in 0..4 {
+    press.set_key(1, key, 114)
+    press.set_lock(1, key, true)
+  }
+
+  pages = [page_at("photo", 0, 0, 1.40, [50; 4]), page_at("photo", 0, 0, target, [1; 4])]
+  press.preset(Job("june", 500, pages.map(page => layout_of(4, 1, [page]))))
+  press.set_key(0, 0, 400)
+  press
+}
+
+test "an ink that's good, or too close to call, is left alone while another is corrected" {
+  var press = two_inks_with_text_at(each(1.28, 1.33))
+  expect press.run(2000) == [:corrected(151, [1, none]), :filled]
+}
+
+test "if one ink stalls, no other is corrected" {
+  var press = two_inks_with_text_at(1.50)
+  before = copy press.blades
+  expect press.run(2000) == [:stalled] and press.blades == before
+}
+
+test "an ink that really is a hair out stalls once every ink is at rest" {
+  var press = two_inks_with_text_at(1.22)
+  expect press.run(2000) == [:corrected(151, [1, none]), :stalled]
+  expect press.printed() == 181 + 331
+}
+
+test "samples that are good in only one ink don't keep the press from giving up" {
+  var press = two_inks_with_text_at(1.28)
+  for _ in 0..11 {
+    expect press.run(181) is [:corrected(_, [some(_), none])]
+    press.set_key(0, 0, 400)
+  }
+
+  expect press.run(181) == [:gave_up] and press.job?.wasted == 2000
 }
 
 type Position = Int where 0 <= it < 4
@@ -247,17 +291,17 @@ fn photo_job() -> Job {
 }
 
 fn Logbook.watch_one_sheet(edit self, edit press: Press) {
-  before = copy press.blade
+  before = copy press.blades[0]
   event = press.print(1)
   if @good == photo_copies {
-    expect event == :filled and press.printed() == @sheets.size and press.blade == before
+    expect event == :filled and press.printed() == @sheets.size and press.blades[0] == before
     return
   }
 
-  densities = copy (press.last_sheet else panic("a sheet was printed")).densities
+  densities = copy (press.last_sheet else panic("a sheet was printed")).densities[0]
   if [0, 1, 3].all(strip => (densities[strip].units - @target).abs() <= 5) { @good += 1 }
   @sheets.push(densities)
-  if press.blade == before { return }
+  if press.blades[0] == before { return }
 
   some(:corrected(sample, _)) = event else panic("the keys moved without a correction")
   expect sample > @last_change + 150 and sample > @last_retarget
@@ -265,12 +309,12 @@ fn Logbook.watch_one_sheet(edit self, edit press: Press) {
   // The sample is the one that the new openings came from, and waiting longer would have shown
   // the same color.
   layout = press.job_named("june").layouts[0]
-  sheet = Sheet { number: sample, densities: @sheets[sample - 1] }
-  expect press.blade == plan_correction(before, layout, sheet).blade
-  var rollers = copy press.rollers
+  measured = @sheets[sample - 1]
+  expect press.blades[0] == plan_correction(before, layout, measured).blade
+  var rollers = copy press.rollers[0]
   for _ in 0..300 { rollers.turn(before.openings(), layout.coverage()) }
   for strip, density in ink.readings(rollers.film) {
-    expect (density - sheet.densities[strip]).abs() <= 0.01
+    expect (density - measured[strip]).abs() <= 0.01
   }
 
   @last_change = @sheets.size
@@ -281,18 +325,18 @@ test "whatever the operator does, an onlooker sees the rules kept" (
   wear: Wear,
   delay: Delay,
 ) {
-  var press = Press(Blade(4, 150), Rollers(4, wear, 1), delay), log = Logbook {}
+  var press = Press([Blade(4, 150)], [Rollers(4, wear, 1)], delay), log = Logbook {}
   press.preset(photo_job())
   for action in actions {
-    before = copy press.blade
+    before = copy press.blades[0]
     match action {
       :set(key, opening) => {
-        press.set_key(key, opening) catch :locked {}
-        if press.blade != before { log.last_change = log.sheets.size }
+        press.set_key(0, key, opening) catch :locked {}
+        if press.blades[0] != before { log.last_change = log.sheets.size }
       }
-      :set_lock(key, is_locked) => press.set_lock(key, is_locked)
+      :set_lock(key, is_locked) => press.set_lock(0, key, is_locked)
       :enrich(target) => {
-        press.retarget("june", "photo", Density.units(target), 0.05)
+        press.retarget("june", 0, "photo", Density.units(target), 0.05)
         log.target = target
         log.last_retarget = log.sheets.size
       }
@@ -304,7 +348,7 @@ test "whatever the operator does, an onlooker sees the rules kept" (
       :print(sheets) => for _ in 0..sheets { log.watch_one_sheet(edit press) }
     }
 
-    openings = press.blade.openings()
+    openings = press.blades[0].openings()
     for i in 1..4 { expect (openings[i] - openings[i - 1]).abs() <= 150 }
     for i, key in before.keys { expect not key.is_locked or openings[i] == key.opening }
 
@@ -314,7 +358,7 @@ test "whatever the operator does, an onlooker sees the rules kept" (
 }
 
 test "an onlooker sees nothing printed once the order is filled" {
-  var press = Press(Blade(4, 150), Rollers(4, 0, 1), 1), log = Logbook {}
+  var press = Press([Blade(4, 150)], [Rollers(4, 0, 1)], 1), log = Logbook {}
   press.preset(photo_job())
   for _ in 0..photo_copies + 500 { log.watch_one_sheet(edit press) }
 

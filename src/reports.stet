@@ -25,13 +25,23 @@ pub fn counts(job: Job) -> Text {
   "job={job.name} ordered={job.ordered} good={job.good} wasted={job.wasted}"
 }
 
+pub fn corrections(sheet: Size, sample: Size, keys_moved: [Size?]) -> Text {
+  var lines = ""
+  for moved in keys_moved {
+    count = moved else continue
+    lines.add("corrected sheet={sheet} sample={sample} keys={count}\n")
+  }
+
+  lines
+}
+
 // Reports the color of the last sheet, strip by strip.
 pub fn strips(press: Press, name: Name) -> Text {
   layout = press.job_named(name).layouts[0]
   var reply = ""
   for strip, coverage in layout.coverage() {
-    density = press.last_sheet.map(sheet => sheet.densities[strip])
-    reply.add("strip {strip + 1} opening={press.blade.keys[strip].opening}")
+    density = press.last_sheet.map(sheet => sheet.densities[0][strip])
+    reply.add("strip {strip + 1} opening={press.blades[0].keys[strip].opening}")
     reply.add(" coverage={(100.0 * coverage).to_fixed(1)}")
     reply.add(" density={density.map(each => "{each}") else "-"}")
     if layout.window(strip) is some(window) {
@@ -55,7 +65,7 @@ pub fn conflict_list(press: Press, name: Name) -> Text {
     reply.add("clash {a.name} {b.name} strips={strip_list(a.strips_shared_with(b))}\n")
   }
 
-  forecast = press.forecast(name)
+  forecast = press.forecast(name, 0)
   missed = misses.find(layout, forecast)
   for miss in missed {
     reply.add("miss {miss.page} strip={miss.strip + 1} density={forecast.densities[miss.strip]}")

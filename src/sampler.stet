@@ -5,8 +5,8 @@ import ./rollers { rest_sheets, settle_sheets }
 // How many more sheets are printed while a sample is being measured.
 pub type Delay = Int where 1 <= it <= 100
 
-// A job's sheets are numbered from 1. There's a density for each strip.
-pub data Sheet { number: Size, densities: List<Density> }
+// A job's sheets are numbered from 1. Each ink has a density for each strip.
+pub data Sheet { number: Size, densities: List<List<Density>> }
 
 pub type Sampler {
   pub readonly delay: Delay,

@@ -46,17 +46,17 @@ pub fn handle_connection(edit connection: listener.Connection) {
 
 fn respond(edit connection: listener.Connection, edit draft: Job?, take request: Request) -> Text {
   match take request {
-    :keys => return shared_state.read(Shared, press => reports.keys(press.blade))
+    :keys => return shared_state.read(Shared, press => reports.keys(press.blades[0]))
     :status => return shared_state.read(Shared, press => reports.status(press))
     :strips(name) => return shared_state.read(Shared, press => reports.strips(press, name))
     :conflicts(name) =>
       return shared_state.read(Shared, press => reports.conflict_list(press, name))
     :run(name, sheets) => return run(edit connection, name, sheets)
-    :set(key, opening) => shared_state.change(Shared, (press, _) => press.set_key(key, opening))
+    :set(key, opening) => shared_state.change(Shared, (press, _) => press.set_key(0, key, opening))
     :set_lock(key, is_locked) =>
-      shared_state.change(Shared, (press, _) => press.set_lock(key, is_locked))
+      shared_state.change(Shared, (press, _) => press.set_lock(0, key, is_locked))
     :job(name, ordered, rows) => {
-      strip_count = shared_state.read(Shared, press => press.blade.key_count())
+      strip_count = shared_state.read(Shared, press => press.blades[0].key_count())
       draft = Job(name, ordered, [Layout(strip_count, rows)])
     }
     :page(page) => {
@@ -69,7 +69,7 @@ fn respond(edit connection: listener.Connection, edit draft: Job?, take request:
       draft = none
     }
     :retarget(name, page, target, tolerance) => return shared_state.change(Shared, (press, _) => {
-      press.retarget(name, page, target, tolerance)
+      press.retarget(name, 0, page, target, tolerance)
       reports.pages_in_line(press.job_named(name).layouts[0], page)
     })
     :cancel(name) => {
@@ -100,7 +100,7 @@ fn run(edit connection: listener.Connection, name: Name, sheets: SheetCount) -> 
       some(:stalled) => return "OK stalled {outcome}"
       some(:gave_up) => return "OK gave_up {outcome}"
       some(:corrected(sample, keys_moved)) =>
-        connection.send("corrected sheet={batch.last_sheet} sample={sample} keys={keys_moved}\n")
+        connection.send(reports.corrections(batch.last_sheet, sample, keys_moved))
       none => {}
     }
 
