@@ -21,7 +21,7 @@ Each holds for every ink.
 ## Other rules that a user would notice
 - Any refused request, other than `ERR busy`, discards that connection's draft. So a pipelined `PRESET` can't start a job with a page missing.
 - A refused request leaves the press as it was. But a `RUN` whose job leaves the press partway ends with `ERR no_such_job`, even if another client filled it and preset the next, so that's no reason to order it again. The sheets that it had printed are counted in the reply to the `CANCEL`, or to the other `RUN` that filled the order.
-- A malformed name after `ink=` gets `ERR bad_value`, like any other name. An ink that the press lacks is refused before the draft, job, page or key is looked for.
+- A malformed name after `ink=` gets `ERR bad_value`, like any other name. A request's ink is checked before its other arguments.
 - A `PAGE` line with several faults gets the first of `off_sheet`, `duplicate`, `mismatch` and `overlap`.
 - `TARGET` gets `ERR no_such_page` only if the job has no such page in any ink. A page that was given an ink with no coverage still has that ink.
 - An ink's keys are left alone while its samples are within tolerance, even if they're off the target.

@@ -482,6 +482,192 @@ test "a shutdown doesn't wait for an idle client" {
   })
 }
 
+// ## Several inks
+
+fn with_four_inks(wear: Str, scenario: fn()) {
+  settings = ["--listen", "127.0.0.1:8090", "--keys", "4", "--wear", wear]
+  scenarios.run(main, settings: settings + ["--inks", "cyan,magenta,yellow,black"], scenario)
+}
+
+fn preset_four_colors() {
+  for request in [
+    "JOB j 1000 2",
+    "PAGE gown 1 1 1.40 0.05 30 35 35 30 ink=cyan",
+    "PAGE gown 1 1 1.45 0.05 70 85 90 60 ink=magenta",
+    "PAGE gown 1 1 1.05 0.05 50 60 60 45 ink=yellow",
+    "PAGE face 2 1 1.40 0.05 30 35 ink=magenta",
+    "PAGE face 2 1 1.00 0.05 40 45 ink=yellow",
+    "PAGE text 2 3 1.75 0.08 12 15 ink=black",
+    "PRESET",
+  ] {
+    expect send("a", request) == "OK"
+  }
+}
+
+// Returns one ink's openings, as in "400L 600 400 200", where L marks a locked key.
+fn keys_of(ink: Str) -> Text {
+  reply = send("a", "KEYS")
+  lines = reply.lines().filter(line => line.ends_with(" ink={ink}"))
+  lines
+    .map(line => "{number_in(line, "opening")}{if line.contains(" locked ") { "L" } else { "" }}")
+    .join(" ")
+}
+
+test "each ink is preset from its own pages, and one that no page uses is shut" {
+  with_four_inks("0", () => {
+    preset_four_colors()
+    keys = send("a", "KEYS")
+    expect keys.starts_with("key 1 opening=182 free ink=cyan\n") and keys.lines().size == 17
+    expect keys.ends_with("\nkey 4 opening=216 free ink=black\nOK keys=4 bend=200")
+    expect keys_of("cyan") == "182 192 192 182" and keys_of("magenta") == "322 358 313 251"
+    expect keys_of("yellow") == "197 213 166 144" and keys_of("black") == "0 71 271 216"
+    expect send("a", "RUN j 5000")
+      == "OK filled printed=1043 job=j ordered=1000 good=1000 wasted=43"
+
+    strips = send("a", "STRIPS j").lines()
+    expect strips[4]
+      == "strip 1 opening=322 coverage=50.0 density=1.42 ok min=1.40 max=1.45 pages=gown,face ink=magenta"
+    expect strips[12] == "strip 1 opening=0 coverage=0.0 density=0.58 blank ink=black"
+    expect strips[16..] == ["OK sheet=1043"]
+
+    expect send("a", "JOB k 500 1\nPAGE text 1 1 1.75 0.08 12 15 12 15 ink=black\nPRESET")
+      == "OK\nOK\nOK"
+    expect keys_of("black") == "238 254 238 254"
+    for ink in ["cyan", "magenta", "yellow"] { expect keys_of(ink) == "0 0 0 0" }
+    expect send("a", "RUN k 5000") == "OK filled printed=533 job=k ordered=500 good=500 wasted=33"
+  })
+}
+
+test "every ink that needs it is corrected from the same sample" {
+  with_four_inks("25", () => {
+    preset_four_colors()
+    expect send("a", "RUN j 5000") == """
+      corrected sheet=181 sample=151 keys=4 ink=cyan
+      corrected sheet=181 sample=151 keys=4 ink=magenta
+      corrected sheet=181 sample=151 keys=4 ink=yellow
+      corrected sheet=181 sample=151 keys=3 ink=black
+      corrected sheet=362 sample=332 keys=4 ink=magenta
+      OK filled printed=1372 job=j ordered=1000 good=1000 wasted=372
+      """
+  })
+}
+
+test "moving a key of one ink makes the others wait too" {
+  (opening, sample, wasted) = each((1, 251, 294), (0, 151, 194))  // The key is already at 0.
+  with_four_inks("10", () => {
+    preset_four_colors()
+    expect send("a", "RUN j 100").starts_with("OK paused ")
+    expect send("a", "SET 1 {opening} ink=black") == "OK"
+    expect send("a", "RUN j 5000") == """
+      corrected sheet={sample + 30} sample={sample} keys=4 ink=magenta
+      OK filled printed={900 + wasted} job=j ordered=1000 good=1000 wasted={wasted}
+      """
+  })
+}
+
+test "a new target only affects pages in its own ink" {
+  with_four_inks("0", () => {
+    preset_four_colors()
+    expect send("a", "RUN j 500").ends_with(" good=457 wasted=43")
+    expect send("a", "TARGET j gown 1.60 0.05 ink=magenta")
+      == "affects face strips=1,2 ink=magenta\nOK affected=1"
+    expect send("a", "CONFLICTS j")
+      == "clash gown face strips=1,2 ink=magenta\nOK clashes=1 misses=0 basis=sample"
+    _ = send("a", "TARGET j gown 1.45 0.05 ink=magenta")
+    expect send("a", "TARGET j gown 1.60 0.05 ink=cyan") == "OK affected=0"
+    expect send("a", "RUN j 5000") == """
+      corrected sheet=531 sample=501 keys=4 ink=cyan
+      OK filled printed=597 job=j ordered=1000 good=1000 wasted=97
+      """
+  })
+}
+
+test "one ink's lock stalls the run, and no other ink moves until it's freed" {
+  with_four_inks("10", () => {
+    expect send("a", "LOCK 4 ink=black") == "OK"
+    preset_four_colors()
+    expect send("a", "RUN j 5000") == "OK stalled printed=181 job=j ordered=1000 good=0 wasted=181"
+    expect send("a", "STRIPS j").lines()[4].contains(" light ")
+    expect keys_of("magenta") == "322 358 313 251"
+    expect send("a", "CONFLICTS j") == """
+      miss text strip=4 density=0.95 light cause=locked ink=black
+      OK clashes=0 misses=1 basis=sample
+      """
+
+    expect send("a", "UNLOCK 4 ink=black") == "OK"
+    expect send("a", "RUN j 5000") == """
+      corrected sheet=211 sample=181 keys=4 ink=magenta
+      corrected sheet=211 sample=181 keys=4 ink=black
+      OK filled printed=1086 job=j ordered=1000 good=1000 wasted=267
+      """
+  })
+}
+
+test "SET, LOCK and TARGET need an ink, and act on no other" {
+  with_four_inks("10", () => {
+    preset_four_colors()
+    expect send("a", "SET 2 600 ink=cyan\nLOCK 1 ink=cyan") == "OK\nOK"
+    expect send("a", "SET 2 700 ink=cyan").starts_with("ERR locked ")
+    expect send("a", "SET 2 700 ink=yellow") == "OK"
+    for (request, refusal) in [
+      ("SET 1 100", "arguments"),
+      ("SET 1 ink=cyan", "arguments"),
+      ("SET ink=cyan 1 100", "arguments"),
+      ("LOCK", "arguments"),
+      ("UNLOCK 1", "arguments"),
+      ("TARGET j gown 1.40 0.05", "arguments"),
+      ("KEYS ink=cyan", "arguments"),
+      ("SET 1 100 ink=", "bad_value"),
+      ("SET 1 100 ink=gold", "no_such_ink"),
+      ("TARGET j text 1.40 0.05 ink=cyan", "no_such_ink"),
+      ("TARGET j cover 1.40 0.05 ink=cyan", "no_such_page"),
+    ] {
+      expect send("a", request).starts_with("ERR {refusal} ")
+    }
+
+    expect keys_of("cyan") == "400L 600 400 200" and keys_of("yellow") == "500 700 500 300"
+    expect keys_of("magenta") == "322 358 313 251" and keys_of("black") == "0 71 271 216"
+  })
+}
+
+test "a job isn't put on the press if one of a page's inks was refused" {
+  with_four_inks("10", () => {
+    for (request, refusal) in [
+      ("PAGE gown 1 1 1.40 0.05 30 35 ink=cyan", "duplicate"),
+      ("PAGE gown 1 1 1.40 0.05 30 35 35 ink=magenta", "mismatch"),
+      ("PAGE text 1 2 1.75 0.08 12 15 ink=black", "overlap"),
+      ("PAGE text 1 3 1.75 0.08 12 15", "arguments"),
+      ("PAGE text 1 3 1.75 0.08 ink=black", "arguments"),
+      ("PAGE text 1 3 1.75 0.08 12 15 ink=gold", "no_such_ink"),
+    ] {
+      expect send("a", "JOB j 1000 2\nPAGE gown 1 1 1.40 0.05 30 35 ink=cyan") == "OK\nOK"
+      expect send("a", request).starts_with("ERR {refusal} ")
+      expect send("a", "PRESET").starts_with("ERR no_draft ")
+    }
+  })
+}
+
+test "a bad list of inks is a bad option" {
+  list = each("cyan,cyan", "cyan,,black", "a,b,c,d,e,f,g", "")
+  with_server(() => {
+    expect scenarios.run_command("--listen 127.0.0.1:8091 --inks={list}").exit_code == 2
+  })
+}
+
+test "a press's only ink is named if it was given a name" {
+  scenarios.run(main, settings: ["--listen", "127.0.0.1:8090", "--inks", "black"], () => {
+    expect send("a", "KEYS").starts_with("key 1 opening=0 free ink=black\n")
+    expect send("a", "SET 1 5").starts_with("ERR arguments ")
+  })
+}
+
+test "without --inks, ink= is a word like any other" {
+  with_server(() => {
+    expect send("a", "SET 1 5 ink=black").starts_with("ERR arguments ")
+    expect send("a", "PAGE a 1 1 1.40 0.05 50 ink=black").starts_with("ERR bad_value ")
+  })
+}
+
 // ## A client that checks every reply
 
 // What a client can work out from its own requests, and from the replies so far.

@@ -1,6 +1,7 @@
 // Parses a line into a request. README.md lists the commands.
 import ./blade { Opening }
 import ./ink { Density }
+import ./inks { Inks }
 import ./job { SheetCount }
 import ./layout { RowCount }
 import ./page { Name, Page, Percent, Target, Tolerance }
@@ -8,28 +9,29 @@ import ./refusal { Refusal }
 
 pub type Request =
   | keys
-  | set(key: Size, opening: Opening)
-  | set_lock(key: Size, is_locked: Bool)
+  | set(ink: Size, key: Size, opening: Opening)
+  | set_lock(ink: Size, key: Size, is_locked: Bool)
   | job(name: Name, ordered: SheetCount, rows: RowCount)
-  | page(Page)
+  | page(ink: Size, page: Page)
   | preset
   | cancel(job: Name)
   | run(job: Name, sheets: SheetCount)
-  | retarget(job: Name, page: Name, target: Target, tolerance: Tolerance)
+  | retarget(job: Name, ink: Size, page: Name, target: Target, tolerance: Tolerance)
   | status
   | strips(job: Name)
   | conflicts(job: Name)
 
-pub fn parse(line: [u8]) -> Request {
+pub fn parse(line: [u8], inks: Inks) -> Request {
   text = line.utf8() else fail Refusal.unknown
-  words = text.words().list()
+  var words = text.words().list()
+  ink = pop_ink(edit words, inks)
   match words {
     ["KEYS"] => :keys
-    ["SET", key, opening] => :set(parse_position(key), parse_opening(opening))
-    ["LOCK", key] => :set_lock(parse_position(key), true)
-    ["UNLOCK", key] => :set_lock(parse_position(key), false)
+    ["SET", key, opening] => :set(ink, parse_position(key), parse_opening(opening))
+    ["LOCK", key] => :set_lock(ink, parse_position(key), true)
+    ["UNLOCK", key] => :set_lock(ink, parse_position(key), false)
     ["JOB", name, ordered, rows] => :job(parse_name(name), parse_sheets(ordered), parse_rows(rows))
-    ["PAGE", name, row, first_strip, target, tolerance, _, ..] => :page(Page {
+    ["PAGE", name, row, first_strip, target, tolerance, _, ..] => :page(ink, Page {
       name: parse_name(name),
       row: parse_position(row),
       first_strip: parse_position(first_strip),
@@ -40,14 +42,28 @@ pub fn parse(line: [u8]) -> Request {
     ["PRESET"] => :preset
     ["CANCEL", job] => :cancel(parse_name(job))
     ["RUN", job, sheets] => :run(parse_name(job), parse_sheets(sheets))
-    ["TARGET", job, page, target, tolerance] =>
-      :retarget(parse_name(job), parse_name(page), parse_target(target), parse_tolerance(tolerance))
+    ["TARGET", job, page, target, tolerance] => :retarget(
+      parse_name(job),
+      ink,
+      parse_name(page),
+      parse_target(target),
+      parse_tolerance(tolerance),
+    )
     ["STATUS"] => :status
     ["STRIPS", job] => :strips(parse_name(job))
     ["CONFLICTS", job] => :conflicts(parse_name(job))
     [word, ..] if is_command(word) => fail Refusal.arguments
     else => fail Refusal.unknown
   }
+}
+
+// Where inks have names, a command that acts on one ends with `ink=NAME`. Takes that word off, and
+// returns the ink's position. Any other line is left as it is.
+fn pop_ink(edit words: List<Str>, inks: Inks) -> Size {
+  if not inks.are_named() { return 0 }
+  ["PAGE" | "TARGET" | "SET" | "LOCK" | "UNLOCK", ..] = words else return 0
+  name = words.pop()?.strip_prefix("ink=") else fail Refusal.arguments
+  inks.position_of(parse_name(name))
 }
 
 fn is_command(word: Str) -> Bool {

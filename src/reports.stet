@@ -1,19 +1,23 @@
 // Words the replies. Clients count keys and strips from 1, and the code counts them from 0.
 import ./blade { Blade }
 import ./conflicts { clashes }
+import ./inks { Inks }
 import ./job { Job }
 import ./layout { Layout }
-import ./misses
+import ./misses { Basis }
 import ./page { Name }
 import ./press { Press }
 
-pub fn keys(blade: Blade) -> Text {
+pub fn keys(blades: [Blade], inks: Inks) -> Text {
   var reply = ""
-  for i, key in blade.keys {
-    reply.add("key {i + 1} opening={key.opening} {if key.is_locked { "locked" } else { "free" }}\n")
+  for ink, blade in blades {
+    for i, key in blade.keys {
+      reply.add("key {i + 1} opening={key.opening} {if key.is_locked { "locked" } else { "free" }}")
+      reply.add(inks.line_end(ink))
+    }
   }
 
-  reply + "OK keys={blade.keys.size} bend={blade.bend}"
+  reply + "OK keys={blades[0].keys.size} bend={blades[0].bend}"
 }
 
 pub fn status(press: Press) -> Text {
@@ -25,66 +29,72 @@ pub fn counts(job: Job) -> Text {
   "job={job.name} ordered={job.ordered} good={job.good} wasted={job.wasted}"
 }
 
-pub fn corrections(sheet: Size, sample: Size, keys_moved: [Size?]) -> Text {
+pub fn corrections(inks: Inks, sheet: Size, sample: Size, keys_moved: [Size?]) -> Text {
   var lines = ""
-  for moved in keys_moved {
+  for ink, moved in keys_moved {
     count = moved else continue
-    lines.add("corrected sheet={sheet} sample={sample} keys={count}\n")
+    lines.add("corrected sheet={sheet} sample={sample} keys={count}{inks.line_end(ink)}")
   }
 
   lines
 }
 
-// Reports the color of the last sheet, strip by strip.
-pub fn strips(press: Press, name: Name) -> Text {
-  layout = press.job_named(name).layouts[0]
+// Reports the color of the last sheet, ink by ink and strip by strip.
+pub fn strips(press: Press, inks: Inks, name: Name) -> Text {
   var reply = ""
-  for strip, coverage in layout.coverage() {
-    density = press.last_sheet.map(sheet => sheet.densities[0][strip])
-    reply.add("strip {strip + 1} opening={press.blades[0].keys[strip].opening}")
-    reply.add(" coverage={(100.0 * coverage).to_fixed(1)}")
-    reply.add(" density={density.map(each => "{each}") else "-"}")
-    if layout.window(strip) is some(window) {
-      pages = layout.pages.filter(page => page.has_ink_in(strip)).map(page => Text(page.name))
-      verdict = density.map(each => window.judge(each).name) else "unprinted"
-      reply.add(" {verdict} min={window.lightest} max={window.darkest} pages={pages.join(",")}\n")
-    } else {
-      reply.add(" blank\n")
+  for ink, layout in press.job_named(name).layouts {
+    for strip, coverage in layout.coverage() {
+      density = press.last_sheet.map(sheet => sheet.densities[ink][strip])
+      reply.add("strip {strip + 1} opening={press.blades[ink].keys[strip].opening}")
+      reply.add(" coverage={(100.0 * coverage).to_fixed(1)}")
+      reply.add(" density={density.map(each => "{each}") else "-"}")
+      if layout.window(strip) is some(window) {
+        pages = layout.pages.filter(page => page.has_ink_in(strip)).map(page => Text(page.name))
+        verdict = density.map(each => window.judge(each).name) else "unprinted"
+        reply.add(" {verdict} min={window.lightest} max={window.darkest} pages={pages.join(",")}")
+      } else {
+        reply.add(" blank")
+      }
+
+      reply.add(inks.line_end(ink))
     }
   }
 
   reply + "OK sheet={press.printed()}"
 }
 
-pub fn conflict_list(press: Press, name: Name) -> Text {
-  layout = press.job_named(name).layouts[0]
-  found = clashes(layout)
-  var reply = ""
-  for clash in found {
-    (a, b) = (layout.pages[clash.first], layout.pages[clash.second])
-    reply.add("clash {a.name} {b.name} strips={strip_list(a.strips_shared_with(b))}\n")
+pub fn conflict_list(press: Press, inks: Inks, name: Name) -> Text {
+  var reply = "", clash_count = 0, miss_count = 0, basis = Basis.sample
+  for ink, layout in press.job_named(name).layouts {
+    line_end = inks.line_end(ink)
+    for clash in clashes(layout) {
+      (a, b) = (layout.pages[clash.first], layout.pages[clash.second])
+      reply.add("clash {a.name} {b.name} strips={strip_list(a.strips_shared_with(b))}{line_end}")
+      clash_count += 1
+    }
+
+    forecast = press.forecast(name, ink)
+    if forecast.basis is :layout { basis = :layout }
+    for miss in misses.find(layout, forecast) {
+      reply.add("miss {miss.page} strip={miss.strip + 1} density={forecast.densities[miss.strip]}")
+      reply.add(" {if miss.is_light { "light" } else { "dark" }} cause={miss.cause.name}")
+      if not miss.rivals.is_empty() { reply.add(" against={miss.rivals.join(",")}") }
+      reply.add(line_end)
+      miss_count += 1
+    }
   }
 
-  forecast = press.forecast(name, 0)
-  missed = misses.find(layout, forecast)
-  for miss in missed {
-    reply.add("miss {miss.page} strip={miss.strip + 1} density={forecast.densities[miss.strip]}")
-    reply.add(" {if miss.is_light { "light" } else { "dark" }} cause={miss.cause.name}")
-    if not miss.rivals.is_empty() { reply.add(" against={miss.rivals.join(",")}") }
-    reply.add("\n")
-  }
-
-  reply + "OK clashes={found.size} misses={missed.size} basis={forecast.basis.name}"
+  reply + "OK clashes={clash_count} misses={miss_count} basis={basis.name}"
 }
 
 // Lists the pages above and below this one, whose color changes along with it.
-pub fn pages_in_line(layout: Layout, name: Name) -> Text {
+pub fn pages_in_line(layout: Layout, name: Name, line_end: Str) -> Text {
   page = layout.pages.first_where(page => page.name == name) else panic("the page was just changed")
   var reply = "", count = 0
   for other in layout.pages {
     shared = page.strips_shared_with(other)
     if other.name == name or shared.is_empty() { continue }
-    reply.add("affects {other.name} strips={strip_list(shared)}\n")
+    reply.add("affects {other.name} strips={strip_list(shared)}{line_end}")
     count += 1
   }
 

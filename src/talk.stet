@@ -3,6 +3,7 @@ import net
 import shared_state { SharedState }
 import tasks
 import server/listener
+import ./inks { Inks }
 import ./job { Job, SheetCount }
 import ./layout { Layout }
 import ./page { Name }
@@ -25,12 +26,17 @@ pub const options: listener.Options = listener.Options {
   memory_per_connection: 4 << 20,  // The conflicts of a thousand pages can take over 2 MB.
 }
 
-pub fn handle_connection(edit connection: listener.Connection) {
+pub fn handle_connection(edit connection: listener.Connection, inks: Inks) {
   var draft: Job? = none  // The job that this client is describing, until it sends PRESET.
   loop {
     connection.mark_idle()  // A shutdown doesn't wait for a connection that is between requests.
     line = connection.read_line(max_line_size)
-    reply = respond(edit connection, edit draft, protocol.parse(line)) catch Refusal(refusal) {
+    reply = respond(
+      edit connection,
+      inks,
+      edit draft,
+      protocol.parse(line, inks),
+    ) catch Refusal(refusal) {
       // A client may have sent PRESET already, and that mustn't print a job with a page missing.
       if refusal is not :busy { draft = none }
       message = "ERR {refusal.name} {refusal.explanation}"
@@ -44,34 +50,43 @@ pub fn handle_connection(edit connection: listener.Connection) {
   }
 }
 
-fn respond(edit connection: listener.Connection, edit draft: Job?, take request: Request) -> Text {
+fn respond(
+  edit connection: listener.Connection,
+  inks: Inks,
+  edit draft: Job?,
+  take request: Request,
+) -> Text {
   match take request {
-    :keys => return shared_state.read(Shared, press => reports.keys(press.blades[0]))
+    :keys => return shared_state.read(Shared, press => reports.keys(press.blades, inks))
     :status => return shared_state.read(Shared, press => reports.status(press))
-    :strips(name) => return shared_state.read(Shared, press => reports.strips(press, name))
+    :strips(name) => return shared_state.read(Shared, press => reports.strips(press, inks, name))
     :conflicts(name) =>
-      return shared_state.read(Shared, press => reports.conflict_list(press, name))
-    :run(name, sheets) => return run(edit connection, name, sheets)
-    :set(key, opening) => shared_state.change(Shared, (press, _) => press.set_key(0, key, opening))
-    :set_lock(key, is_locked) =>
-      shared_state.change(Shared, (press, _) => press.set_lock(0, key, is_locked))
+      return shared_state.read(Shared, press => reports.conflict_list(press, inks, name))
+    :run(name, sheets) => return run(edit connection, inks, name, sheets)
+    :set(ink, key, opening) =>
+      shared_state.change(Shared, (press, _) => press.set_key(ink, key, opening))
+    :set_lock(ink, key, is_locked) =>
+      shared_state.change(Shared, (press, _) => press.set_lock(ink, key, is_locked))
     :job(name, ordered, rows) => {
       strip_count = shared_state.read(Shared, press => press.blades[0].key_count())
-      draft = Job(name, ordered, [Layout(strip_count, rows)])
+      draft = Job(name, ordered, List.filled(inks.count(), Layout(strip_count, rows)))
     }
-    :page(page) => {
+    :page(ink, page) => {
       edit job = draft else fail Refusal.no_draft
-      job.add_page(0, page)
+      job.add_page(ink, page)
     }
     :preset => {
       job = draft else fail Refusal.no_draft
       shared_state.change(Shared, (press, _) => press.preset(job))
       draft = none
     }
-    :retarget(name, page, target, tolerance) => return shared_state.change(Shared, (press, _) => {
-      press.retarget(name, 0, page, target, tolerance)
-      reports.pages_in_line(press.job_named(name).layouts[0], page)
-    })
+    :retarget(name, ink, page, target, tolerance) => return shared_state.change(
+      Shared,
+      (press, _) => {
+        press.retarget(name, ink, page, target, tolerance)
+        reports.pages_in_line(press.job_named(name).layouts[ink], page, inks.line_end(ink))
+      },
+    )
     :cancel(name) => {
       job = shared_state.change(Shared, (press, _) => press.cancel(name))
       return "OK canceled {reports.counts(job)}"
@@ -83,7 +98,7 @@ fn respond(edit connection: listener.Connection, edit draft: Job?, take request:
 
 // Prints up to that many sheets, and sends a line for each correction as it's made. Returns the
 // line that says why the press stopped.
-fn run(edit connection: listener.Connection, name: Name, sheets: SheetCount) -> Text {
+fn run(edit connection: listener.Connection, inks: Inks, name: Name, sheets: SheetCount) -> Text {
   job_number = shared_state.read(Shared, press => {
     _ = press.job_named(name)
     press.job_number
@@ -100,7 +115,7 @@ fn run(edit connection: listener.Connection, name: Name, sheets: SheetCount) -> 
       some(:stalled) => return "OK stalled {outcome}"
       some(:gave_up) => return "OK gave_up {outcome}"
       some(:corrected(sample, keys_moved)) =>
-        connection.send(reports.corrections(batch.last_sheet, sample, keys_moved))
+        connection.send(reports.corrections(inks, batch.last_sheet, sample, keys_moved))
       none => {}
     }
 
