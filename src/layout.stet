@@ -1,4 +1,5 @@
 // The pages of one sheet that use one ink, and what they ask of each strip.
+import hint
 import ./blade { KeyCount }
 import ./ink { Density }
 import ./page { Name, Page, Target, Tolerance }
@@ -154,6 +155,7 @@ pub fn Layout.accepts(self, densities: [Density]) -> Bool {
   require densities.size == @strip_count
   claim result == is_within_tolerance(@pages, densities)
 
+  hint.no_inline()  // Inside the loop over inks, this one runs short of registers.
   @pages.all(page => {
     every i, percent in page.coverage {
       percent == 0 or page.accepts(densities[page.first_strip + i])
