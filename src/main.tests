@@ -647,6 +647,87 @@ test "a job isn't put on the press if one of a page's inks was refused" {
   })
 }
 
+test "conflicts come ink by ink, with pages in the order of that ink's lines, and are totaled" {
+  with_four_inks("0", () => {
+    for request in [
+      "LOCK 4 ink=cyan",
+      "LOCK 4 ink=black",
+      "JOB j 10 2",
+      "PAGE b 2 1 1.00 0.05 50 ink=black",
+      "PAGE a 1 1 1.50 0.05 50 ink=black",
+      "PAGE a 1 1 1.50 0.05 50 ink=cyan",
+      "PAGE b 2 1 1.00 0.05 50 ink=cyan",
+      "PAGE c 1 4 2.50 0.05 50 ink=cyan",
+      "PAGE c 1 4 2.50 0.05 50 ink=black",
+      "PRESET",
+    ] {
+      expect send("a", request) == "OK"
+    }
+
+    expect send("a", "CONFLICTS j") == """
+      clash a b strips=1 ink=cyan
+      miss c strip=4 density=0.71 light cause=locked ink=cyan
+      clash b a strips=1 ink=black
+      miss c strip=4 density=0.71 light cause=locked ink=black
+      OK clashes=2 misses=2 basis=layout
+      """
+  })
+}
+
+test "the basis is the layout if any one ink's sample is too close to call" {
+  ink = each("cyan", "black")
+  with_four_inks("0", () => {
+    for key in 1..=4 {
+      _ = send("a", "SET {key} 114 ink={ink}\nLOCK {key} ink={ink}")
+    }
+
+    _ = send("a", "JOB j 500 1\nPAGE text 1 1 1.33 0.05 1 1 1 1 ink={ink}\nPRESET")
+    expect send("a", "RUN j 190") == "OK paused printed=190 job=j ordered=500 good=13 wasted=177"
+    expect send("a", "CONFLICTS j") == "OK clashes=0 misses=0 basis=layout"
+    expect send("a", "RUN j 9999").starts_with("OK filled ")
+    expect send("a", "CONFLICTS j") == "OK clashes=0 misses=0 basis=sample"
+  })
+}
+
+test "clients that work different inks during a RUN don't disturb each other's" {
+  with_four_inks("0", () => {
+    preset_four_colors()
+    requests = [
+      "RUN j 600",
+      "SET 1 260 ink=cyan\nLOCK 3 ink=cyan",
+      "TARGET j text 1.50 0.05 ink=black",
+      "LOCK 1 ink=yellow",
+    ]
+    replies = simulate(only: [], () => tasks.map_index(4, i => send("client-{i}", requests[i])))
+    last = send("a", "RUN j 9999")
+    expect last.contains("OK filled ")
+    expect sheets_in(last) == number_in(replies[0], "printed") + number_in(last, "printed")
+
+    // The two inks that were changed are corrected, and no other.
+    corrections = "{replies[0]}\n{last}"
+    expect corrections.contains("ink=cyan") and corrections.contains("ink=black")
+    expect keys_of("magenta") == "322 358 313 251" and keys_of("yellow") == "197L 213 166 144"
+    expect keys_of("cyan").contains(" 192L ")
+  })
+}
+
+// Returns the strips of a worn press's fiftieth sheet, on which only that ink is used.
+fn worn_strips(options: [Text], ink: Str) -> List<Text> {
+  scenarios.kill()
+  scenarios.start(["--listen", "127.0.0.1:8090", "--keys", "4", "--wear", "25"] + options)
+  _ = send(options[0], "JOB j 99 1\nPAGE p 1 1 1.40 0.05 50 50 50 50{ink}\nPRESET\nRUN j 50")
+  reply = send(options[0], "STRIPS j")
+  reply.lines().filter_map(line => line.strip_suffix("pages=p{ink}").map(rest => Text(rest)))
+}
+
+test "the second ink is worn as with the next seed" {
+  (seed, next) = each((7, 8), (Int.max_value(), Int.min_value()))
+  with_server(() => {
+    alone = worn_strips(["--seed={next}"], "")
+    expect alone.size == 4 and worn_strips(["--seed={seed}", "--inks=a,b"], " ink=b") == alone
+  })
+}
+
 test "a bad list of inks is a bad option" {
   list = each("cyan,cyan", "cyan,,black", "a,b,c,d,e,f,g", "")
   with_server(() => {

@@ -222,6 +222,30 @@ test "good color is left alone, however long the run" {
 
 // ## Several inks
 
+test "if some setting of each worn ink prints a job, the press fills it in all of them" (
+  seed: u32,
+  bend: Bend,
+  wear: Wear,
+  delay: Delay,
+) {
+  (blade, rollers) = (Blade(8, bend), List.filled_by(4, ink => Rollers(8, wear, Int(seed) + ink)))
+  layouts = List.filled_by(4, ink => printable_layout(blade, Int(seed) + ink, rollers[ink]))
+  var press = Press(List.filled(4, blade), rollers, delay)
+  press.preset(Job("june", 400, layouts))
+  expect press.run(2400).last() == :filled
+}
+
+test "an unworn press fills a job that's exacting in every ink" (seed: u32, bend: RoomyBend) {
+  inks = List.filled_by(4, ink => exacting_job(8, bend, Int(seed) + ink))
+  var press = Press(inks.map(each => each.0), List.filled(4, Rollers(8, 0, 1)), 30)
+  press.preset(Job("june", 200, inks.map(each => each.1)))
+  for ink, (_, layout) in inks {
+    expect misses.find(layout, press.forecast("june", ink)) == []
+  }
+
+  expect press.run(2000).last() == :filled
+}
+
 // Two unworn inks, with every key of the second locked at 114. Its text is thinly covered, and
 // reads 1.27 on sheet 151 and 1.28 in the end. The first ink's photograph is knocked off its color.
 fn two_inks_with_text_at(target: Target) -> Press {
