@@ -18,12 +18,18 @@ const sheets_per_batch = 500  // Other clients get a turn between the batches of
 // All connections work the same press. A change that's refused leaves it as it was.
 pub shared port Shared = SharedState<Press>
 
-pub const options: listener.Options = listener.Options {
-  idle_timeout: 10m,
-  request_read_timeout: 30s,
-  shutdown_timeout: 4s,
-  files_per_connection: 0,
-  memory_per_connection: 4 << 20,  // The conflicts of a thousand pages can take over 2 MB.
+// A request may work on every ink, so a connection gets its memory and its time for each.
+pub fn options(inks: Inks) -> listener.Options {
+  listener.Options {
+    idle_timeout: 10m,
+    request_read_timeout: 30s,
+    shutdown_timeout: 4s,
+    files_per_connection: 0,
+
+    // The conflicts of a thousand pages can take over 2 MB, and planning one ink nearly a second.
+    memory_per_connection: inks.count() * (4 << 20),
+    limits: tasks.Limits { ..tasks.request_limits, cpu: :per_slice(10s * inks.count()) },
+  }
 }
 
 pub fn handle_connection(edit connection: listener.Connection, inks: Inks) {

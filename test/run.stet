@@ -29,13 +29,15 @@ fn check_ending(reply: [Text], start: Str) {
 }
 
 // Presets 16 rows of 64 pages, with the longest names. Each row is `step` darker than the last.
-fn preset_largest(edit client: listener.Connection, step: Density) {
+// A page has a line for each of the endings, which name its inks.
+fn preset_largest(edit client: listener.Connection, step: Density, endings: [Text] = [""]) {
   _ = ask(edit client, "JOB big 10000000 16")
   for row in 1..=16 {
     for strip in 1..=64 {
       name = "{row}-{strip}".pad_start(64, 'p')
       coverage = 1 + (row * 37 + strip * strip) % 100
-      _ = ask(edit client, "PAGE {name} {row} {strip} {step * row + 0.70} 0.05 {coverage}")
+      line = "PAGE {name} {row} {strip} {step * row + 0.70} 0.05 {coverage}"
+      for ending in endings { _ = ask(edit client, "{line}{ending}") }
     }
   }
 
@@ -43,14 +45,23 @@ fn preset_largest(edit client: listener.Connection, step: Density) {
 }
 
 fn main() {
-  program = Env.get("PROGRAM") else panic("PROGRAM isn't set")
   port = settings.port("PORT") else panic("PORT isn't set")
+  work_one_ink(port)
+  work_six_inks(port + 1)
+}
+
+fn start_server(port: net.Port, options: [Text]) -> exec.Child {
+  program = Env.get("PROGRAM") else panic("PROGRAM isn't set")
   arguments = ["--listen", "127.0.0.1:{port}", "--keys", "64", "--wear", "25", "--delay", "100"]
-  command = exec.any_program(program, arguments)
+  command = exec.any_program(program, arguments + options)
   :started(server) = exec.start(command, exec.Start { output: :pipe, error: :inherit })
     else panic("the server didn't start")
   if Exec.stream(server, :output)?.next() is none { panic("the server didn't start") }
+  server
+}
 
+fn work_one_ink(port: net.Port) {
+  server = start_server(port, [])
   (first, second) = (net.connect("127.0.0.1", port), net.connect("127.0.0.1", port))
   var producer = listener.wrap_outgoing(first.id(), 5m)
   var operator = listener.wrap_outgoing(second.id(), 5m)
@@ -78,4 +89,24 @@ fn main() {
   _ = producer.read_line(4096)
   if exec.stop(server, :term, 10s) is not :exited(0) { panic("the server didn't stop cleanly") }
   check_ending(receive(edit producer), "OK paused ")
+}
+
+// The whole order would take over two minutes, so this prints the start of it.
+fn work_six_inks(port: net.Port) {
+  inks = List.filled_by(6, i => "{i}".pad_start(64, 'i'))
+  endings = inks.map(ink => " ink={ink}")
+  server = start_server(port, ["--inks", inks.join(",")])
+  socket = net.connect("127.0.0.1", port)
+  var producer = listener.wrap_outgoing(socket.id(), 5m)
+
+  preset_largest(edit producer, 0.11, endings)
+  check_ending(ask(edit producer, "CONFLICTS big"), "OK clashes=46080 misses=0 ")
+  check_ending(ask(edit producer, "RUN big 10000000"), "OK stalled ")
+  check_ending(ask(edit producer, "CANCEL big"), "OK canceled job=big ordered=10000000 good=0 ")
+
+  preset_largest(edit producer, 0.00, endings)
+  check_ending(ask(edit producer, "RUN big 200000"), "OK paused printed=200000 ")
+  strips = ask(edit producer, "STRIPS big")
+  if strips.count(line => line.contains(" ok ")) != 6 * 64 { panic("a strip is out of tolerance") }
+  if exec.stop(server, :term, 10s) is not :exited(0) { panic("the server didn't stop cleanly") }
 }
