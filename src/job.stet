@@ -47,6 +47,17 @@ pub spec fn retargets_one_ink(
   }
 }
 
+// Lines of one page lie in the same place, and lines of different pages have no spot in common.
+spec fn can_share_a_sheet(a: Page, b: Page) -> Bool {
+  if a.name == b.name {
+    (a.row, a.first_strip, a.coverage.size) == (b.row, b.first_strip, b.coverage.size)
+  } else {
+    a.row != b.row
+      or a.first_strip + a.coverage.size <= b.first_strip
+      or b.first_strip + b.coverage.size <= a.first_strip
+  }
+}
+
 pub fn Job.new(name: Name, ordered: SheetCount, take layouts: List<Layout>) -> Job {
   Job { name, ordered, layouts }
 }
@@ -55,6 +66,19 @@ pub fn Job.has_pages(self) -> Bool { @layouts.any(layout => not layout.pages.is_
 
 // Gives a page one of its inks. A page has the same place in all of them, and has it to itself.
 pub fn Job.add_page(edit self, ink: Size, take page: Page) {
+  require ink < @layouts.size
+
+  claim if succeeds {
+    every layout in old @layouts {
+      every other in layout.pages { can_share_a_sheet(page, other) }
+    }
+  }
+
+  // The line goes after that ink's others, and nothing else changes.
+  claim @layouts.size == old @layouts.size and every i, before in old @layouts {
+    @layouts[i].pages == if succeeds and i == ink { before.pages + [page] } else { before.pages }
+  }
+
   @layouts[ink].check_page(page)
   if @any_page(other => other.name == page.name and not other.has_same_place(page)) {
     fail Refusal.mismatch

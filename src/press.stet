@@ -281,6 +281,27 @@ spec fn has_bounded_waste(before: Press, after: Press, event: Event?) -> Bool {
         }
 }
 
+// Some ink is corrected. Each one that is was out of tolerance on the sample, and has the openings
+// that its own readings call for. The other inks are left as they were.
+spec fn is_correction(
+  before: [Blade],
+  after: [Blade],
+  layouts: [Layout],
+  sample: Sheet,
+  keys_moved: [Size?],
+) -> Bool {
+  before.size == after.size == layouts.size == sample.densities.size == keys_moved.size
+    and keys_moved.any(count => count is not none)
+    and every ink, measured in sample.densities {
+      if keys_moved[ink] is none {
+        after[ink] == before[ink]
+      } else {
+        not is_within_tolerance(layouts[ink].pages, measured)
+          and after[ink] == plan_correction(before[ink], layouts[ink], measured).blade
+      }
+    }
+}
+
 // Prints up to `limit` sheets of the job, but stops at the first event.
 pub fn Press.print(edit self, limit: Size) -> Event? {
   require @job is not none
@@ -299,22 +320,12 @@ pub fn Press.print(edit self, limit: Size) -> Event? {
     result is some(:corrected(sample, _)) and sample > old @sampler.changed_at + promised_wait
   }
 
-  // That sample was printed after the last new target. Each ink that's corrected was out of
-  // tolerance on it, and its new openings are worked out from its own readings on that sheet alone.
-  // The other inks are left as they were.
+  // That sample was printed after the last new target. The new openings are worked out from it, and
+  // from no other sheet.
   claim if result is some(:corrected(sample, keys_moved)) {
     old @retargeted_at < sample <= @history.size - @sampler.delay
       and @job is some(job)
-      and keys_moved.size == @blades.size
-      and keys_moved.any(count => count is not none)
-      and every ink, measured in @history[sample - 1].densities {
-        if keys_moved[ink] is none {
-          @blades[ink] == old @blades[ink]
-        } else {
-          not is_within_tolerance(job.layouts[ink].pages, measured)
-            and @blades[ink] == plan_correction(old @blades[ink], job.layouts[ink], measured).blade
-        }
-      }
+      and is_correction(old @blades, @blades, job.layouts, @history[sample - 1], keys_moved)
   }
 
   // Nothing is printed for an order that has been filled.
@@ -345,6 +356,14 @@ fn Press.print_sheet(edit self) -> Event? {
     } else {
       after.good == before.good and after.wasted == before.wasted + 1
     }
+
+  claim if result is some(:corrected(sample, keys_moved)) {
+    0 < sample <= @history.size
+      and @job is some(job)
+      and is_correction(old @blades, @blades, job.layouts, @history[sample - 1], keys_moved)
+  } else {
+    @blades == old @blades
+  }
 
   for ink, blade in @blades { @rollers[ink].turn(blade.openings(), @coverage[ink]) }
 
@@ -381,6 +400,21 @@ fn Press.correct(edit self, sample: Sheet) -> Event? {
     @wasted_in_a_row <= @sampler.delay
   }
 
+  // If any ink would stall alone, the press stalls. Otherwise every ink that needs it is corrected,
+  // whatever the others need.
+  claim @job is some(job) and every ink, blade in old @blades {
+    is_at_rest = (old @sampler).is_at_rest_by(sample)
+    match remedy_for(blade, job.layouts[ink], sample.densities[ink], is_at_rest) {
+      :stall => result == :stalled
+      :move_keys(moved) => result == :stalled or @blades[ink] == moved
+      :leave_alone | :look_again => @blades[ink] == blade
+    }
+  }
+
+  claim if result is some(:corrected(_, keys_moved)) {
+    @job is some(job) and is_correction(old @blades, @blades, job.layouts, sample, keys_moved)
+  }
+
   job = @job else panic("there's a job to correct")
   if job.accepts(sample.densities) {
     @fruitless_waste = 0
@@ -400,6 +434,10 @@ fn Press.correct(edit self, sample: Sheet) -> Event? {
 
   var keys_moved: List<Size?> = List.filled(remedies.size, none)
   for ink, remedy in remedies {
+    invariant every i in 0..ink {
+      (keys_moved[i] is none) == (remedies[i] is not :move_keys(_))
+    }
+
     :move_keys(blade) = remedy else continue
     keys_moved[ink] = blade.keys_moved_since(@blades[ink])
     @blades[ink] = blade
