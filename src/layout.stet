@@ -1,5 +1,4 @@
 // The pages of one sheet that use one ink, and what they ask of each strip.
-import hint
 import ./blade { KeyCount }
 import ./ink { Density }
 import ./page { Name, Page, Target, Tolerance }
@@ -155,10 +154,10 @@ pub fn Layout.accepts(self, densities: [Density]) -> Bool {
   require densities.size == @strip_count
   claim result == is_within_tolerance(@pages, densities)
 
-  hint.no_inline()  // Inside the loop over inks, this one runs short of registers.
+  // This runs for every sheet. Most are good, so it's quicker to look at the density first.
   @pages.all(page => {
-    every i, percent in page.coverage {
-      percent == 0 or page.accepts(densities[page.first_strip + i])
+    every i, density in densities[page.first_strip..page.end_strip()] {
+      page.accepts(density) or page.coverage[i] == 0
     }
   })
 }
