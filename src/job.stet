@@ -62,7 +62,11 @@ pub fn Job.new(name: Name, ordered: SheetCount, take layouts: List<Layout>) -> J
   Job { name, ordered, layouts }
 }
 
-pub fn Job.has_pages(self) -> Bool { @layouts.any(layout => not layout.pages.is_empty()) }
+pub fn Job.has_pages(self) -> Bool {
+  claim result == any layout in @layouts { layout.pages.size > 0 }
+
+  @layouts.any(layout => not layout.pages.is_empty())
+}
 
 // Gives a page one of its inks. A page has the same place in all of them, and has it to itself.
 pub fn Job.add_page(edit self, ink: Size, take page: Page) {
