@@ -1,10 +1,11 @@
 # Notes
 
 ## Open questions about the spec
-- **When has a change taken effect?** Ink on rollers approaches its new level and never quite arrives. Here a change has taken effect after 150 sheets, by when even the slowest strip is within one reading (0.01) of where it will end. That holds for a move of any key of any ink, and for a new job's plates. A new target moves no ink, so it takes effect with the next sheet.
+- **When has a change taken effect?** Ink on rollers approaches its new level and never quite arrives. Here a change has taken effect after 150 sheets, by when even the slowest strip is within one reading (0.01) of where it will end. That holds for a move of any key of any ink, for the repair of a worn key, and for a new job's plates. A new target moves no ink, so it takes effect with the next sheet.
 - **Do good sheets stay good when a target changes?** They do. A sheet is judged once, by the targets that held when it was printed.
 - **Should anything survive a restart, or need a sign-in?** The spec asks for neither. The press is kept in memory, and anyone who can reach its port may work it.
-- **Does one ink's move restart another's wait for a second look?** A color that's just 0.01 out only stalls on a sample more than 300 sheets past the last move. Here that's the last move of any ink, as for the 150 sheets. So such a job may waste more sheets before it stalls than that ink would alone.
+- **Is a `SERVICE` during a job a change to wait for?** The ticket doesn't say, but a repair changes how much ink flows, so rule 3 applies. Repairing a worn key, even a shut one, starts the wait for a sample again for all inks, as a move does. Servicing a key that isn't worn changes nothing, so it starts no wait.
+- **Is ink that has left a key, but not reached the plate, already on the rollers?** Here it is. So it arrives as the worn key fed it, and a repair first shows on the eleventh sheet, as a move does.
 
 ## Rules that must always hold
 Each holds for every ink.
@@ -17,6 +18,8 @@ Each holds for every ink.
 6. A job that can't be printed stops, and doesn't waste paper without end.
 7. On an unworn press, where the blade, the locks and the keys' travel leave room, my job isn't reported as a miss or left unfilled merely because a strip accepts only one density. The exception is the rare false miss, within the limit that README.md gives under "Strips that accept only one density".
 8. `SET`, `LOCK`, `UNLOCK` and `TARGET` for one ink change no key, lock or target of another.
+9. A serviced key feeds as an unworn one does, in this job and in every later one.
+10. `SERVICE` changes no opening, lock, target or count, and no other key's wear, in any ink.
 
 ## Other rules that a user would notice
 - Any refused request, other than `ERR busy`, discards that connection's draft. So a pipelined `PRESET` can't start a job with a page missing.
@@ -25,6 +28,7 @@ Each holds for every ink.
 - A `PAGE` line with several faults gets the first of `off_sheet`, `duplicate`, `mismatch` and `overlap`.
 - `TARGET` gets `ERR no_such_page` only if the job has no such page in any ink. A page that was given an ink with no coverage still has that ink.
 - An ink's keys are left alone while its samples are within tolerance, even if they're off the target.
+- A color that's just 0.01 out only stalls on a sample more than 300 sheets past the last move or repair of any ink's key. So such a job may waste more sheets before it stalls than that ink would alone.
 - The press doesn't learn how its keys are worn.
 - A key that's set by hand will be corrected like any other, unless it's locked.
 - Where pages clash, the press aims halfway between their limits. Every such sheet is waste.
