@@ -27,37 +27,40 @@ pub type Wear = Int where 0 <= it <= 25
 
 pub type Rollers {
   pub readonly film: List<F64>,
-  in_transit: Deque<List<Opening>>,  // The openings that recent sheets were fed with, oldest first.
-  feed_factors: List<F64>,           // Each key's wear, which the controls don't get to see.
+  in_transit: Deque<List<F64>>,  // The film that each key fed for recent sheets, oldest first.
+  feed_factors: List<F64>,       // Each key's wear, which the controls don't get to see.
 }
 
 // The rollers start clean. The seed picks how each key is worn.
 pub fn Rollers.new(key_count: KeyCount, wear: Wear, seed: Int) -> Rollers {
-  var rng = random.new(seed), feed_factors = List<F64>(), in_transit = Deque<List<Opening>>()
+  var rng = random.new(seed), feed_factors = List<F64>(), in_transit = Deque<List<F64>>()
   for _ in 0..key_count {
     feed_factors.push(1.0 + F64(wear) / 100.0 * (2.0 * rng.float() - 1.0))
   }
 
-  for _ in 0..travel_sheets { in_transit.push_back(List.filled(key_count, 0)) }
+  for _ in 0..travel_sheets { in_transit.push_back(List.filled(key_count, 0.0)) }
 
   Rollers { film: List.filled(key_count, 0.0), in_transit, feed_factors }
 }
 
 // Turns the rollers by one sheet.
-pub fn Rollers.turn(edit self, take openings: List<Opening>, coverage: [F64]) {
+pub fn Rollers.turn(edit self, openings: [Opening], coverage: [F64]) {
   require openings.size == @film.size and coverage.size == @film.size
 
-  @in_transit.push_back(openings)
-  arriving = @in_transit.pop_front() else panic("an item was just added")
+  var fed = @in_transit.pop_front() else panic("there's a list for each sheet of travel")
   last = @film.size - 1
   next = List.filled_by(@film.size, i => {
     // No ink bleeds off the ends of the rollers.
     (left, here, right) = (@film[max(i - 1, 0)], @film[i], @film[min(i + 1, last)])
-    fed = F64(arriving[i]) * feed_per_step * @feed_factors[i]
-    here + fed - loss(coverage[i]) * here + bleed * (left + right - 2.0 * here)
+    here + fed[i] - loss(coverage[i]) * here + bleed * (left + right - 2.0 * here)
   })
 
   @film = next
+
+  // That ink has arrived, so its list is reused for the ink that leaves the keys now.
+  for i, opening in openings { fed[i] = F64(opening) * feed_per_step * @feed_factors[i] }
+
+  @in_transit.push_back(fed)
 }
 
 fn loss(coverage: F64) -> F64 { backflow + solid_take * coverage }

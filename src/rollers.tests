@@ -4,7 +4,7 @@ type Percent = Int where 0 <= it <= 100
 data Strip { percent: Percent, before: Opening, after: Opening }
 
 fn Rollers.run(edit self, openings: [Opening], coverage: [F64], sheets: Size) {
-  for _ in 0..sheets { @turn(copy openings, coverage) }
+  for _ in 0..sheets { @turn(openings, coverage) }
 }
 
 test "ink takes ten sheets to arrive, and then builds up slowly" {

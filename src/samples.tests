@@ -27,7 +27,7 @@ pub fn layout_of(strip_count: KeyCount, row_count: RowCount, pages: [Page]) -> L
 // Turns the rollers until the ink has stopped changing.
 pub fn settled_film(take rollers: Rollers, openings: [Opening], layout: Layout) -> List<F64> {
   coverage = layout.coverage()
-  for _ in 0..300 { rollers.turn(copy openings, coverage) }
+  for _ in 0..300 { rollers.turn(openings, coverage) }
 
   copy rollers.film
 }
