@@ -162,6 +162,14 @@ pub fn Press.set_lock(edit self, ink: Size, key: Size, is_locked: Bool) {
   @blades[ink].set_lock(key, is_locked)
 }
 
+// A repair changes how much ink flows, as a move does, so it starts the wait for a sample again.
+pub fn Press.service(edit self, ink: Size, key: Size) {
+  require ink < @blades.size
+
+  was_worn = @rollers[ink].service(key)
+  if was_worn { @sampler.note_change(@printed()) }
+}
+
 // ## Jobs
 
 // Commands name their job, so that one client can't act on another's by mistake.

@@ -11,6 +11,7 @@ pub type Request =
   | keys
   | set(ink: Size, key: Size, opening: Opening)
   | set_lock(ink: Size, key: Size, is_locked: Bool)
+  | service(ink: Size, key: Size)
   | job(name: Name, ordered: SheetCount, rows: RowCount)
   | page(ink: Size, page: Page)
   | preset
@@ -30,6 +31,7 @@ pub fn parse(line: [u8], inks: Inks) -> Request {
     ["SET", key, opening] => :set(ink, parse_position(key), parse_opening(opening))
     ["LOCK", key] => :set_lock(ink, parse_position(key), true)
     ["UNLOCK", key] => :set_lock(ink, parse_position(key), false)
+    ["SERVICE", key] => :service(ink, parse_position(key))
     ["JOB", name, ordered, rows] => :job(parse_name(name), parse_sheets(ordered), parse_rows(rows))
     ["PAGE", name, row, first_strip, target, tolerance, _, ..] => :page(ink, Page {
       name: parse_name(name),
@@ -61,14 +63,14 @@ pub fn parse(line: [u8], inks: Inks) -> Request {
 // returns the ink's position. Any other line is left as it is.
 fn pop_ink(edit words: List<Str>, inks: Inks) -> Size {
   if not inks.are_named() { return 0 }
-  ["PAGE" | "TARGET" | "SET" | "LOCK" | "UNLOCK", ..] = words else return 0
+  ["PAGE" | "TARGET" | "SET" | "LOCK" | "UNLOCK" | "SERVICE", ..] = words else return 0
   name = words.pop()?.strip_prefix("ink=") else fail Refusal.arguments
   inks.position_of(parse_name(name))
 }
 
 fn is_command(word: Str) -> Bool {
-  word is "KEYS" | "SET" | "LOCK" | "UNLOCK" | "JOB" | "PAGE" | "PRESET" | "CANCEL" | "RUN"
-    | "TARGET" | "STATUS" | "STRIPS" | "CONFLICTS"
+  word is "KEYS" | "SET" | "LOCK" | "UNLOCK" | "SERVICE" | "JOB" | "PAGE" | "PRESET" | "CANCEL"
+    | "RUN" | "TARGET" | "STATUS" | "STRIPS" | "CONFLICTS"
 }
 
 fn valid<T>(take value: T?) -> T { value else fail Refusal.bad_value }

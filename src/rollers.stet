@@ -5,6 +5,7 @@
 // A strip's coverage is the share of it that takes ink, from 0 to 1.
 import random
 import ./blade { KeyCount, Opening }
+import ./refusal { Refusal }
 
 const travel_sheets = 10      // How long ink takes to get from a key to the plate.
 const feed_per_step = 0.0003  // The film that a key adds per sheet, for each step that it's open.
@@ -41,6 +42,12 @@ pub fn Rollers.new(key_count: KeyCount, wear: Wear, seed: Int) -> Rollers {
   for _ in 0..travel_sheets { in_transit.push_back(List.filled(key_count, 0.0)) }
 
   Rollers { film: List.filled(key_count, 0.0), in_transit, feed_factors }
+}
+
+// Takes away a key's wear, and returns true if it had any. The ink that it has fed stays as it is.
+pub fn Rollers.service(edit self, key: Size) -> Bool {
+  if key >= @feed_factors.size { fail Refusal.no_such_key }
+  replace(edit @feed_factors[key], 1.0) != 1.0
 }
 
 // Turns the rollers by one sheet.

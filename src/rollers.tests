@@ -41,6 +41,34 @@ test "worn keys differ from each other, by no more than their wear" {
   expect factors.any(factor => factor < 0.95) and factors.any(factor => factor > 1.05)
 }
 
+test "rollers whose keys have all been serviced print just as unworn ones do" (
+  wear: Wear,
+  seed: Int,
+  opening: Opening,
+) {
+  var serviced = Rollers(4, wear, seed), unworn = Rollers(4, 0, seed)
+  for key in 0..4 {
+    expect serviced.service(key) == (wear > 0)
+    expect not serviced.service(key)
+  }
+
+  serviced.run([opening; 4], [0.5; 4], 20)
+  unworn.run([opening; 4], [0.5; 4], 20)
+  expect serviced.film == unworn.film
+}
+
+test "ink that a worn key has already fed arrives as it was, so a repair takes ten sheets to show" {
+  var worn = Rollers { ..Rollers(1, 0, 1), feed_factors: [1.25] }
+  worn.run([500], [1.0], each(3, 100))
+  var serviced = copy worn
+  expect serviced.service(0)
+  for sheet in 1..=11 {
+    worn.run([500], [1.0], 1)
+    serviced.run([500], [1.0], 1)
+    expect if sheet <= 10 { serviced.film == worn.film } else { serviced.film[0] < worn.film[0] }
+  }
+}
+
 test "unworn rollers end at the steady film, and are within a reading of it once settled" (
   strips: List<Strip>,
 ) {

@@ -73,6 +73,7 @@ fn respond(
       shared_state.change(Shared, (press, _) => press.set_key(ink, key, opening))
     :set_lock(ink, key, is_locked) =>
       shared_state.change(Shared, (press, _) => press.set_lock(ink, key, is_locked))
+    :service(ink, key) => shared_state.change(Shared, (press, _) => press.service(ink, key))
     :job(name, ordered, rows) => {
       strip_count = shared_state.read(Shared, press => press.blades[0].key_count())
       draft = Job(name, ordered, List.filled(inks.count(), Layout(strip_count, rows)))
