@@ -870,6 +870,25 @@ test "CONFLICTS doesn't go by a sample from before a repair" {
   })
 }
 
+test "clients may service keys during a RUN, and the next job is printed as if none were worn" {
+  inks = ["cyan", "magenta", "yellow", "black"]
+  with_four_inks("25", () => {
+    preset_four_colors()
+    replies = simulate(only: [], () => tasks.map_index(5, i => {
+      ink = inks.get(i) else return send("runner", "RUN j 600")
+      send(ink, List.filled_by(4, key => "SERVICE {key + 1} ink={ink}").join("\n"))
+    }))
+
+    expect replies[..4].all(reply => reply == "OK\nOK\nOK\nOK")
+    last = send("a", "RUN j 9999")
+    expect last.contains("OK filled ") and sheets_in(last) == 600 + number_in(last, "printed")
+
+    preset_four_colors()
+    expect send("a", "RUN j 5000").starts_with("OK filled ")
+    expect send("a", "STRIPS j").lines()[4].contains(" density=1.42 ok ")
+  })
+}
+
 // ## A client that checks every reply
 
 // What a client can work out from its own requests, and from the replies so far.
@@ -1001,6 +1020,7 @@ type Stretch = Int where 1 <= it <= 1200
 type Command =
   | set(KeyIndex, blade.Opening)
   | set_lock(KeyIndex, Bool)
+  | service(KeyIndex)
   | retarget(page: u8, target: Target, tolerance: Tolerance)
   | run(Stretch)
 
@@ -1023,6 +1043,7 @@ test "on any job, the replies agree with what a client can work out" (
 
     expect send("a", "PRESET") == "OK"
     _ = client.check_keys()
+    var is_worn = [true; client_keys]
     for command in commands + [:run(1000)] {
       match command {
         :set(key, opening) => {
@@ -1034,6 +1055,12 @@ test "on any job, the replies agree with what a client can work out" (
           expect send("b", "{if is_locked { "LOCK" } else { "UNLOCK" }} {key + 1}") == "OK"
           client.keys[key].1 = is_locked
           expect not client.check_keys()
+        }
+        :service(key) => {
+          before = send("a", "STATUS")
+          expect send("b", "SERVICE {key + 1}") == "OK"
+          expect not client.check_keys() and send("a", "STATUS") == before
+          if replace(edit is_worn[key], false) { client.last_change = sheets_in(before) }
         }
         :retarget(page, target, tolerance) =>
           client.check_retarget(page % client.pages.size, target, tolerance)

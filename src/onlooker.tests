@@ -150,6 +150,7 @@ type Stretch = Int where 0 <= it <= 300
 type Action =
   | set(key: u8, opening: Opening)
   | set_lock(key: u8, is_locked: Bool)
+  | service(key: u8)
   | retarget(page: u8, hundredths: Nudge, tolerance: Tolerance)
   | new_job(seed: u32)
 
@@ -184,6 +185,11 @@ fn watch_shift(shift: Shift, blade: Blade, rollers: [Rollers], delay: Delay, fir
         if press.blades != before { onlooker.note_change() }
       }
       :set_lock(key, is_locked) => press.set_lock(ink, key % blade.key_count(), is_locked)
+      :service(key) => {
+        press.service(ink, key % blade.key_count())
+        expect press.blades == before
+        if onlooker.inks[ink].rollers.service(key % blade.key_count()) { onlooker.note_change() }
+      }
       :retarget(index, hundredths, tolerance) => {
         edit pages = onlooker.inks[ink].pages
         if pages.is_empty() { continue }
@@ -258,4 +264,22 @@ test "a target that changes at any moment isn't corrected from an older sample" 
   onlooker.watch(edit press, 400)
   expect onlooker.last_change == max(sheets, 150) + 1 + delay
   expect onlooker.inks.all(each => each.is_good(sheets + 400))
+}
+
+// The first ink's wear calls for a correction, and a key of the last ink is repaired.
+test "a key that's repaired at any moment isn't corrected from an older sample" {
+  (ink_count, delay, sheets) = (each(1, 2), each(1, 30), each(145..=185))
+  rollers = List.filled(ink_count, Rollers(3, 25, 1))
+  layouts = List.filled(ink_count, layout_of(3, 1, [page_at("p", 0, 0, 1.40, [50; 3])]))
+  var press = Press(List.filled(ink_count, Blade(3, 200)), rollers, delay)
+  var onlooker = Onlooker(layouts, rollers)
+  press.preset(Job("june", copies, layouts))
+  onlooker.watch(edit press, sheets)
+  press.service(ink_count - 1, 1)
+  expect onlooker.inks[ink_count - 1].rollers.service(1)
+  onlooker.note_change()
+  onlooker.watch(edit press, 151 + delay)
+  expect sheets >= 151 + delay or onlooker.last_change == sheets + 151 + delay
+  onlooker.watch(edit press, 400)
+  expect onlooker.inks.all(each => each.is_good(onlooker.printed))
 }

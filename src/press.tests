@@ -182,6 +182,15 @@ test "the press gives up if its target keeps changing before a sample comes back
   }
 }
 
+test "repairs don't put off giving up, even if they keep the press from ever taking a sample" {
+  var press = press_with(layout_of(20, 1, [page_at("photo", 0, 0, 1.40, [50; 20])]), 100)
+  press.retarget("june", 0, "photo", 2.00, 0.05)
+  for key in 0..20 {
+    press.service(0, key)
+    expect press.run(100) == if key < 19 { [] } else { [:gave_up] }
+  }
+}
+
 type FewKeys = Int where 1 <= it <= 12
 
 test "any job that's left alone is filled or stops, and so is each new try" (
@@ -278,6 +287,14 @@ test "an ink that really is a hair out stalls once every ink is at rest" {
   expect press.printed() == 181 + 331
 }
 
+test "a repair in one ink restarts another's wait for a second look" {
+  var press = two_inks_with_text_at(1.22)
+  press.rollers[0] = Rollers(4, 1, 1)
+  expect press.run(400) == [:corrected(151, [1, none])]
+  press.service(0, 3)
+  expect press.run(2000) == [:stalled] and press.printed() == 400 + 331
+}
+
 test "samples that are good in only one ink don't keep the press from giving up" {
   var press = two_inks_with_text_at(1.28)
   for _ in 0..11 {
@@ -295,6 +312,7 @@ type Hundredths = Int where 120 <= it <= 160
 type Action =
   | set(Position, Opening)
   | set_lock(Position, Bool)
+  | service(Position)
   | enrich(Hundredths)
   | new_job
   | print(Stretch)
@@ -350,6 +368,7 @@ test "whatever the operator does, an onlooker sees the rules kept" (
   delay: Delay,
 ) {
   var press = Press([Blade(4, 150)], [Rollers(4, wear, 1)], delay), log = Logbook {}
+  var is_worn = [wear > 0; 4]
   press.preset(photo_job())
   for action in actions {
     before = copy press.blades[0]
@@ -359,6 +378,10 @@ test "whatever the operator does, an onlooker sees the rules kept" (
         if press.blades[0] != before { log.last_change = log.sheets.size }
       }
       :set_lock(key, is_locked) => press.set_lock(0, key, is_locked)
+      :service(key) => {
+        press.service(0, key)
+        if replace(edit is_worn[key], false) { log.last_change = log.sheets.size }
+      }
       :enrich(target) => {
         press.retarget("june", 0, "photo", Density.units(target), 0.05)
         log.target = target

@@ -108,5 +108,16 @@ fn work_six_inks(port: net.Port) {
   check_ending(ask(edit producer, "RUN big 200000"), "OK paused printed=200000 ")
   strips = ask(edit producer, "STRIPS big")
   if strips.count(line => line.contains(" ok ")) != 6 * 64 { panic("a strip is out of tolerance") }
+
+  // Once every key has been serviced, the same job needs no correction.
+  for ending in endings {
+    for key in 1..=64 { _ = ask(edit producer, "SERVICE {key}{ending}") }
+  }
+
+  _ = ask(edit producer, "CANCEL big")
+  preset_largest(edit producer, 0.00, endings)
+  reply = ask(edit producer, "RUN big 1000")
+  check_ending(reply, "OK paused printed=1000 ")
+  if reply.size > 1 { panic("a serviced press was corrected") }
   if exec.stop(server, :term, 10s) is not :exited(0) { panic("the server didn't stop cleanly") }
 }
