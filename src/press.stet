@@ -13,7 +13,7 @@ import ./misses { Forecast }
 import ./page { Name, Target, Tolerance }
 import ./planner
 import ./refusal { Refusal }
-import ./rollers { Rollers, settle_sheets }
+import ./rollers { has_same_wear, repairs_one_key, Rollers, settle_sheets }
 import ./sampler { Delay, Sampler, Sheet }
 
 // The press gives up after wasting this many sheets without a good sample. With the longest delay,
@@ -45,6 +45,8 @@ pub type Press {
 }
   claim @history.size == @printed() and @last_sheet == @history.last()
   claim if @job is some(job) { job.layouts.size == @blades.size }
+  claim @rollers.size == @blades.size
+  claim every ink, blade in @blades { @rollers[ink].film.size == blade.keys.size }
 
   // Every sheet that has been printed is counted once, as good or as waste.
   claim if @job is some(job) { job.good + job.wasted == @printed() }
@@ -68,6 +70,18 @@ pub type Press {
   // Nothing but `set_lock` unlocks a key.
   claim every method except [set_lock] {
     every ink, blade in old @blades { has_same_locks(blade.keys, @blades[ink].keys) }
+  }
+
+  // Nothing but `service` changes a key's wear, and a key that has none never gets any.
+  claim every method except [service] {
+    every ink, before in old @rollers { has_same_wear(before, @rollers[ink]) }
+  }
+  claim every method {
+    every ink, before in old @rollers {
+      every key in 0..before.film.size {
+        if before.is_unworn(key) { @rollers[ink].is_unworn(key) }
+      }
+    }
   }
 
   // Whenever a key of any ink moves, the wait for a usable sample begins again. Only a new job
@@ -165,6 +179,30 @@ pub fn Press.set_lock(edit self, ink: Size, key: Size, is_locked: Bool) {
 // A repair changes how much ink flows, as a move does, so it starts the wait for a sample again.
 pub fn Press.service(edit self, ink: Size, key: Size) {
   require ink < @blades.size
+
+  // Any key can be serviced at any time. No other key's wear changes, in any ink.
+  claim succeeds == (key < old @blades[ink].keys.size)
+  claim if succeeds {
+    every i, before in old @rollers {
+      if i == ink {
+        repairs_one_key(before, @rollers[i], key)
+      } else {
+        identical(@rollers[i], before)
+      }
+    }
+  } else {
+    identical(self, old self)
+  }
+
+  // Nor does any opening, lock, target or count.
+  claim identical(self, Press { ..old self, rollers: @rollers, sampler: @sampler })
+
+  // No correction or forecast goes by a sheet that a worn key printed before its repair.
+  claim if succeeds and not (old @rollers[ink]).is_unworn(key) {
+    @sampler.changed_at == @printed() and @sampler.measured is none
+  } else {
+    @sampler == old @sampler
+  }
 
   was_worn = @rollers[ink].service(key)
   if was_worn { @sampler.note_change(@printed()) }

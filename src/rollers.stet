@@ -31,6 +31,24 @@ pub type Rollers {
   in_transit: Deque<List<F64>>,  // The film that each key fed for recent sheets, oldest first.
   feed_factors: List<F64>,       // Each key's wear, which the controls don't get to see.
 }
+  claim @feed_factors.size == @film.size
+
+pub spec fn has_same_wear(before: Rollers, after: Rollers) -> Bool {
+  identical(after.feed_factors, before.feed_factors)
+}
+
+pub spec fn Rollers.is_unworn(self, key: Size) -> Bool {
+  key < @feed_factors.size and @feed_factors[key] == 1.0
+}
+
+// That key has no wear. The other keys have what they had, and all the ink is where it was.
+pub spec fn repairs_one_key(before: Rollers, after: Rollers, key: Size) -> Bool {
+  after.is_unworn(key)
+    and identical(after, Rollers { ..before, feed_factors: after.feed_factors })
+    and every i, factor in before.feed_factors {
+      i == key or identical(after.feed_factors[i], factor)
+    }
+}
 
 // The rollers start clean. The seed picks how each key is worn.
 pub fn Rollers.new(key_count: KeyCount, wear: Wear, seed: Int) -> Rollers {
@@ -46,6 +64,13 @@ pub fn Rollers.new(key_count: KeyCount, wear: Wear, seed: Int) -> Rollers {
 
 // Takes away a key's wear, and returns true if it had any. The ink that it has fed stays as it is.
 pub fn Rollers.service(edit self, key: Size) -> Bool {
+  claim succeeds == (key < old @film.size)
+  claim if succeeds {
+    repairs_one_key(old self, self, key) and result == not (old self).is_unworn(key)
+  } else {
+    identical(self, old self)
+  }
+
   if key >= @feed_factors.size { fail Refusal.no_such_key }
   replace(edit @feed_factors[key], 1.0) != 1.0
 }
@@ -53,6 +78,14 @@ pub fn Rollers.service(edit self, key: Size) -> Bool {
 // Turns the rollers by one sheet.
 pub fn Rollers.turn(edit self, openings: [Opening], coverage: [F64]) {
   require openings.size == @film.size and coverage.size == @film.size
+  claim has_same_wear(old self, self)
+
+  // An unworn key feeds just what its opening calls for.
+  claim @in_transit.last() is some(latest) and every key, opening in openings {
+    if @is_unworn(key) {
+      key < latest.size and latest[key] == F64(opening) * feed_per_step
+    }
+  }
 
   var fed = @in_transit.pop_front() else panic("there's a list for each sheet of travel")
   last = @film.size - 1
