@@ -53,3 +53,46 @@ README.md or NOTES.md names each of these gaps. I tried them, and they can cost 
 - 40 random sessions in three inks, in which a fully serviced press gave just the replies of an unworn one.
 - Eight `RUN`s at once beside `SET` and `SERVICE`, whose counts added up, and a shutdown during a `RUN`.
 - A minute of pipelined `CONFLICTS`, and 40 clients asking at once for a report of about 7 MB, on six inks and 1,024 pages. Nothing panicked.
+
+## 2027-01-09, at fb76220
+
+A second look at the same code. I found no bug of a new kind. Bug 1 above is still there, and it shows in one more way.
+
+### Bugs
+
+**3. A job that the press fills when it's fresh stalls after another job, with a false miss.** This is probably bug 1 again, so try its fix on this too. Start a fresh server with the default options, and send:
+
+    JOB f 1000 1
+    PAGE flat 1 1 1.20 0.05 50 50 50 50
+    PRESET
+    RUN f 5000
+    JOB j 1000 1
+    PAGE a 1 1 2.33 0.05 11
+    PAGE b 1 2 2.50 0.30 10
+    PAGE c 1 3 1.73 0.05 10
+    PRESET
+    RUN j 5000
+    CONFLICTS j
+
+- **What it did.** It filled `f`. Then it gave `OK stalled printed=181 job=j ordered=1000 good=0 wasted=181`, and `miss b strip=2 density=2.14 light cause=blade against=a,c`. Another `RUN` stalls too.
+- **The right answer.** `j` is filled, with no miss, as it is without the first four lines. Or go on with `SET 1 408`, `SET 2 417`, `SET 3 217`, `SET 4 17`, `SET 5 0`, `SET 6 0` and `RUN j 5000`. That fills it with no correction, and with 0.04 to spare in every strip.
+- **Why.** Openings carry over between jobs, but no key is locked and no strip accepts only one density, so the last job can't make these pages conflict. It hits a reprint too: `j`, `f` and `j` again fills the first two, and stalls the third.
+- **How often.** 9 of 1.4 million printable jobs with mixed tolerances stalled, run one after another at a wear of 0, 10 or 25. Four of the nine are filled on a fresh press. Each had a tolerance of 0.30 or more beside one of 0.05 or less.
+
+### For the owner to decide
+
+README.md names these gaps, and the last review didn't list them.
+
+- **Should `CONFLICTS` say when wear could change its answer?** It can be wrong either way, so a good page may be sent back, or a bad one run. I raised a solid page from 1.40 to between 2.00 and 2.38, ± 0.05, in 420 trials on the default press. Each forecast had `basis=sample`. In 6 it listed a miss and the order was filled, and in 19 it listed nothing and the run stalled. Before any sheet, with `--keys 16 --wear 25 --seed 4`, `PAGE p 1 11 2.36 0.09 89 99 100` is listed with `cause=limit`, and is then filled.
+- **Should a `TARGET` start the count toward `gave_up` again?** On the default press I switched one page between 1.40 and 1.55, ± 0.05, every 200 sheets. The 42nd switch ended in `gave_up`, with no conflict listed, though about three sheets in four were good. No good sample had had time to arrive.
+
+### What else I tried, and found no fault in
+
+- Jobs made from a known setting of a press's own worn keys, one after another, with 0.02 or more to spare. None of these stalled or gave up:
+  - 173,000 of ± 0.05, some with locks, each then moved by `TARGET` to another known setting.
+  - 255,000 in one, four or six inks, with one tolerance throughout, from 0.02 to 0.20, and delays from 1 to 100.
+  - 7,800 with a few pages on a mostly blank sheet, and bends from 5 to 500.
+- 60 two-ink jobs, each run whole and in pieces with `CONFLICTS`, `LOCK`, `UNLOCK` and refused requests between. The corrections, counts and colors were the same.
+- 2,400 awkward layouts on 64 keys, in search of a slow plan. No request took much over a second.
+- 10,000,000 sheets of 1,024 pages in six inks, which took 3.6 minutes, with half a request waiting behind the `RUN`. Also 12,000 pipelined `RUN`s. Another client waited under 20 ms.
+- 21,000 jobs on one connection, with no growth in memory. Blank pages, the palest and darkest targets, huge numbers, the largest seed, and README.md's two examples. Nothing panicked.
