@@ -482,6 +482,52 @@ test "a shutdown doesn't wait for an idle client" {
   })
 }
 
+// ## Jobs that leave the blade little room
+
+// Starts a press that has the default options, apart from these.
+fn with_options(options: Str, scenario: fn()) {
+  settings = "--listen 127.0.0.1:8090 {options}".words().map(word => Text(word))
+  scenarios.run(main, settings: settings, scenario)
+}
+
+// Presets 1,000 copies of one row of pages, as the job j.
+fn preset_row(pages: [Str]) {
+  expect send("a", "JOB j 1000 1") == "OK"
+  for page in pages { expect send("a", "PAGE {page}") == "OK" }
+
+  expect send("a", "PRESET") == "OK"
+}
+
+fn expect_row_filled(pages: [Str]) {
+  preset_row(pages)
+  expect send("a", "CONFLICTS j") == "OK clashes=0 misses=0 basis=layout"
+  expect send("a", "RUN j 5000").contains("OK filled ")
+  expect send("a", "CONFLICTS j").starts_with("OK clashes=0 misses=0 ")
+}
+
+test "a loose photograph beside strict text is filled, with the help of a blank strip's key" {
+  with_options(each("", "--wear 0"), () => {
+    expect_row_filled(["photo 1 4 2.16 0.30 39", "text 1 5 1.21 0.05 10"])
+  })
+}
+
+test "so is a loose photograph beside strict text at the edge of a narrow press" {
+  with_options("--keys 4 --wear 0", () => {
+    expect_row_filled(["text 1 1 1.14 0.02 10", "photo 1 2 2.10 0.10 4"])
+  })
+}
+
+test "a job is filled whatever was printed before it" {
+  flat: List<Str> = ["flat 1 1 1.20 0.05 50 50 50 50"]
+  dark: List<Str> = ["a 1 1 2.33 0.05 11", "b 1 2 2.50 0.30 10", "c 1 3 1.73 0.05 10"]
+  is_reprint = each(false, true)
+  with_options("", () => {
+    if is_reprint { expect_row_filled(dark) }
+    expect_row_filled(flat)
+    expect_row_filled(dark)
+  })
+}
+
 // ## Several inks
 
 fn with_four_inks(wear: Str, scenario: fn()) {
