@@ -5,6 +5,7 @@ import ./page { Page }
 import ./rollers { Wear }
 import ./samples {
   careless_job, exacting_job, layout_of, page_at, printable_layout, RoomyBend, settled_film,
+  taut_job,
 }
 
 // Prints until the order is filled or `limit` sheets are gone, and returns what happened.
@@ -72,6 +73,59 @@ test "an unworn press of any width reports no miss of an exacting job, and fills
 
 test "a strip is brought in by moving keys on both sides of a lock" {
   expect_exacting_job_filled(63, 582, 19)
+}
+
+fn Press.missed_strips(self) -> List<Size> {
+  misses.find(@job_named("june").layouts[0], @forecast("june", 0)).map(miss => miss.strip)
+}
+
+// Says whether an unworn press lists no miss of a job that has 0.02 to spare, and fills it. If its
+// targets come late, the keys have to reach them by a correction, from where other targets left
+// them.
+fn fills_taut_job(
+  key_count: KeyCount,
+  bend: Bend,
+  delay: Delay,
+  seed: Int,
+  are_targets_late: Bool,
+) -> Bool {
+  unworn = Rollers(key_count, 0, 1)
+  (blade, layout) = taut_job(unworn, bend, seed)
+  var press = Press([blade], [unworn], delay)
+  if are_targets_late {
+    loose = layout.pages.map(page => Page { ..page, target: 1.40, tolerance: 0.40 })
+    press.preset(Job("june", 400, [layout_of(key_count, 1, loose)]))
+    _ = press.run(260)
+    for page in layout.pages {
+      press.retarget("june", 0, page.name, page.target, page.tolerance)
+    }
+  } else {
+    press.preset(Job("june", 200, [layout]))
+  }
+
+  press.missed_strips() == [] and press.run(2000).last() == :filled and press.missed_strips() == []
+}
+
+test "an unworn press fills any job that has 0.02 to spare, wherever its keys were left" (
+  key_count: KeyCount,
+  bend: Bend,
+  delay: Delay,
+  seed: u32,
+  are_targets_late: Bool,
+) {
+  expect fills_taut_job(key_count, bend, delay, Int(seed), are_targets_late)
+}
+
+// Only about one of these in a thousand can trap a search that goes downhill.
+test "so it does with thousands of such jobs, on a narrow press" {
+  set_time_limit(120s)
+  are_targets_late = each(false, true)
+  var unfilled = List<Int>()
+  for seed in 0..5_000 {
+    if not fills_taut_job(6, 200, 30, seed, are_targets_late) { unfilled.push(seed) }
+  }
+
+  expect unfilled == []
 }
 
 // Locks every key, on rollers that are still inked from another job. Returns a thinly covered

@@ -32,6 +32,13 @@ pub fn settled_film(take rollers: Rollers, openings: [Opening], layout: Layout) 
   copy rollers.film
 }
 
+fn settled_densities(take rollers: Rollers, setting: Blade, percents: [Percent]) -> List<Density> {
+  (openings, coverage) = (setting.openings(), percents.map(percent => F64(percent) / 100.0))
+  for _ in 0..300 { rollers.turn(openings, coverage) }
+
+  ink.readings(rollers.film)
+}
+
 // A sheet that was printed with random coverage, at a random setting of the keys.
 data Print { setting: Blade, percents: List<Percent>, densities: List<Density> }
 
@@ -46,10 +53,8 @@ fn print_at_random(take setting: Blade, take rollers: Rollers, edit rng: random.
     percents.push(if rng.chance(0.15) { 0 } else { rng.below(101) })
   }
 
-  coverage = percents.map(percent => F64(percent) / 100.0)
-  for _ in 0..300 { rollers.turn(setting.openings(), coverage) }
-
-  Print { setting, percents, densities: ink.readings(rollers.film) }
+  densities = settled_densities(rollers, setting, percents)
+  Print { setting, percents, densities }
 }
 
 // Makes a layout that's known to be printable. It sets a copy of the blade at random, prints on
@@ -152,6 +157,57 @@ pub fn pale_job(key_count: KeyCount, seed: Int) -> (Blade, Layout) {
     }
 
     sheet.add(Page { ..page_at("p{strip}", 0, strip, density, [percents[strip]]), tolerance: 0.00 })
+  }
+
+  (blade, sheet)
+}
+
+// Returns a setting with long slopes, along which the blade is bent as far as it goes.
+fn taut_setting(key_count: KeyCount, bend: Bend, edit rng: random.Rng) -> Blade {
+  var setting = Blade(key_count, bend), opening = rng.below(1001), slope = -bend
+  for key in 0..key_count {
+    setting.set(key, opening)
+    if rng.chance(0.3) { slope = [-bend, bend, rng.between(-bend, bend)][rng.below(3)] }
+    opening = (opening + slope).clamp(0, 1000)
+  }
+
+  setting
+}
+
+// Makes a layout with loose pages beside strict ones, and a blade whose keys were left anywhere,
+// with some of them locked. On these rollers, a taut setting prints every strip with 0.02 to spare,
+// and most with no more than that.
+pub fn taut_job(rollers: Rollers, bend: Bend, seed: Int) -> (Blade, Layout) {
+  key_count: KeyCount = rollers.film.size
+  var rng = random.new(seed), sheet = Layout(key_count, 1)
+  setting = taut_setting(key_count, bend, edit rng)
+  (blank_share, locked_share) = ([0.0, 0.2, 0.6][rng.below(3)], [0.0, 0.0, 0.2][rng.below(3)])
+  var percents: List<Percent> = List.filled_by(key_count, strip => {
+    is_blank = strip > 0 and rng.chance(blank_share)
+    if is_blank { 0 } else { 1 + rng.below([15, 100][rng.below(2)]) }
+  })
+
+  // A strip that would be too dark for any target is made solid.
+  for strip, density in settled_densities(rollers, setting, percents) {
+    if percents[strip] > 0 and density > 2.88 { percents[strip] = 100 }
+  }
+
+  var blade = taut_setting(key_count, bend, edit rng)
+  for strip, density in settled_densities(rollers, setting, percents) {
+    if percents[strip] == 0 { continue }
+    opening = setting.keys[strip].opening
+    if rng.chance(locked_share) {
+      blade.set(strip, opening)
+      blade.set_lock(strip, true)
+    }
+
+    // The pages high on a slope tend to be loose, and would rather be darker still.
+    is_loose = rng.chance(F64(opening) / F64(2 * bend))
+    hundredths = if is_loose { rng.between(10, 40) } else { rng.between(2, 5) }
+    direction = if is_loose { 1 } else { rng.between(-1, 1) }
+    tolerance = max(Density.units(hundredths), density - 2.48)
+    target = (density + (tolerance - 0.02) * direction).clamp(0, 2.50)
+    sheet.add(Page { ..page_at("p{strip}", 0, strip, target, [percents[strip]]), tolerance })
   }
 
   (blade, sheet)
