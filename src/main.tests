@@ -528,6 +528,33 @@ test "a job is filled whatever was printed before it" {
   })
 }
 
+const solid_and_text: List<Str> = ["solid 1 23 2.00 0.05 100", "text 1 24 1.00 0.05 10"]
+
+// Returns what CONFLICTS says of the job j, with each miss's density shown as D.
+fn conflicts_of_row() -> Text {
+  reply = send("a", "CONFLICTS j")
+  words =
+    reply.split(' ').map(word => if word.starts_with("density=") { "density=D" } else { word })
+  words.join(" ")
+}
+
+test "pages that can be printed aren't blamed because of others, 19 strips away, that can't" {
+  printable: List<Str> = [
+    "a 1 1 1.73 0.05 10",
+    "b 1 2 2.23 0.05 9",
+    "c 1 4 2.34 0.20 10",
+    "d 1 5 1.49 0.05 10",
+    "e 1 8 1.08 0.20 100",
+  ]
+  miss = "miss solid strip=23 density=D light cause=blade against=text"
+  with_options("--wear 0", () => {
+    preset_row(printable + solid_and_text)
+    expect conflicts_of_row() == "{miss}\nOK clashes=0 misses=1 basis=layout"
+    expect send("a", "RUN j 5000").contains("OK stalled ")
+    expect conflicts_of_row() == "{miss}\nOK clashes=0 misses=1 basis=sample"
+  })
+}
+
 // ## Several inks
 
 fn with_four_inks(wear: Str, scenario: fn()) {
