@@ -4,8 +4,8 @@ import ./conflicts
 import ./page { Page }
 import ./rollers { Wear }
 import ./samples {
-  careless_job, exacting_job, layout_of, page_at, printable_layout, RoomyBend, settled_film,
-  taut_job,
+  add_careless_edge, careless_job, exacting_job, layout_of, page_at, printable_layout, RoomyBend,
+  settled_film, taut_job,
 }
 
 // Prints until the order is filled or `limit` sheets are gone, and returns what happened.
@@ -126,6 +126,40 @@ test "so it does with thousands of such jobs, on a narrow press" {
   }
 
   expect unfilled == []
+}
+
+// Says whether one of the first six strips, which can be printed with 0.02 to spare, is listed as a
+// miss before a run or after it. Whatever spoils the sheet is at its other edge, 15 strips away.
+fn blames_far_strip(bend: SuppleBend, seed: Int) -> Bool {
+  unworn = Rollers(24, 0, 1)
+  job = taut_job(unworn, bend, seed, width: 6)
+  var blade = job.0, layout = job.1
+  add_careless_edge(edit blade, edit layout, seed + 1)
+  var press = Press([blade], [unworn], 30)
+  press.preset(Job("june", 200, [layout]))
+  before = press.missed_strips()
+  _ = press.run(3000)
+  (before + press.missed_strips()).any(strip => strip < 6)
+}
+
+// With less bend than this, the blade could reach across the gap.
+type SuppleBend = Int where 150 <= it <= 1000
+
+test "no page with 0.02 to spare is listed because of pages that are out of reach" (
+  bend: SuppleBend,
+  seed: u32,
+) {
+  expect not blames_far_strip(bend, Int(seed))
+}
+
+test "nor is one in hundreds of such jobs, with the usual bend" {
+  set_time_limit(120s)
+  var blamed = List<Int>()
+  for seed in 0..300 {
+    if blames_far_strip(200, seed) { blamed.push(seed) }
+  }
+
+  expect blamed == []
 }
 
 // Locks every key, on rollers that are still inked from another job. Returns a thinly covered

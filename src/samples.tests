@@ -1,6 +1,6 @@
 // Pages and layouts for the other modules' tests.
 import random
-import ./blade { Bend, Blade, KeyCount, Opening }
+import ./blade { Bend, Blade, KeyCount, max_keys, Opening }
 import ./ink { Density }
 import ./layout { Layout, RowCount }
 import ./page { Name, Page, Percent, Target, Tolerance }
@@ -176,14 +176,14 @@ fn taut_setting(key_count: KeyCount, bend: Bend, edit rng: random.Rng) -> Blade 
 
 // Makes a layout with loose pages beside strict ones, and a blade whose keys were left anywhere,
 // with some of them locked. On these rollers, a taut setting prints every strip with 0.02 to spare,
-// and most with no more than that.
-pub fn taut_job(rollers: Rollers, bend: Bend, seed: Int) -> (Blade, Layout) {
+// and most with no more than that. Only the first `width` strips may have pages or locks.
+pub fn taut_job(rollers: Rollers, bend: Bend, seed: Int, width: Size = max_keys) -> (Blade, Layout) {
   key_count: KeyCount = rollers.film.size
   var rng = random.new(seed), sheet = Layout(key_count, 1)
   setting = taut_setting(key_count, bend, edit rng)
   (blank_share, locked_share) = ([0.0, 0.2, 0.6][rng.below(3)], [0.0, 0.0, 0.2][rng.below(3)])
   var percents: List<Percent> = List.filled_by(key_count, strip => {
-    is_blank = strip > 0 and rng.chance(blank_share)
+    is_blank = strip >= width or (strip > 0 and rng.chance(blank_share))
     if is_blank { 0 } else { 1 + rng.below([15, 100][rng.below(2)]) }
   })
 
@@ -211,4 +211,20 @@ pub fn taut_job(rollers: Rollers, bend: Bend, seed: Int) -> (Blade, Layout) {
   }
 
   (blade, sheet)
+}
+
+// Gives a job's last four strips, which have to be blank, the pages and locks of a careless job.
+pub fn add_careless_edge(edit blade: Blade, edit sheet: Layout, seed: Int) {
+  (locks, edge) = careless_job(4, blade.bend, seed)
+  start = sheet.strip_count - 4
+  for page in edge.pages.filter(page => page.row == 0) {
+    strip = start + page.first_strip
+    sheet.add(Page { ..page, name: "edge{strip}", first_strip: strip })
+  }
+
+  for i, key in locks.keys {
+    if not key.is_locked { continue }
+    blade.set(start + i, key.opening) catch _ {}  // An earlier lock may refuse it.
+    blade.set_lock(start + i, true)
+  }
 }
