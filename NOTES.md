@@ -20,6 +20,8 @@ Each holds for every ink.
 8. `SET`, `LOCK`, `UNLOCK` and `TARGET` for one ink change no key, lock or target of another.
 9. A serviced key feeds as an unworn one does, in this job and in every later one.
 10. `SERVICE` changes no opening, lock, target or count, and no other key's wear, in any ink.
+11. On an unworn press, if the blade and the locks allow a setting with 0.02 to spare in every strip, my job is filled and has no miss, wherever the keys were left.
+12. Nor are such pages listed because of other pages too far away for the ink or the blade to reach.
 
 ## Other rules that a user would notice
 - Any refused request, other than `ERR busy`, discards that connection's draft. So a pipelined `PRESET` can't start a job with a page missing.
@@ -33,6 +35,7 @@ Each holds for every ink.
 - A key that's set by hand will be corrected like any other, unless it's locked.
 - Where pages clash, the press aims halfway between their limits. Every such sheet is waste.
 - Where no setting suits every strip, a strip that's stricter than ± 0.05 pulls on its neighbors no harder than one of ± 0.05. A looser strip gives way first, and may be the one that's reported as a miss.
+- A strip that this would leave out of tolerance is still saved, if some setting puts it 0.01 inside its limits without spoiling a good strip, or worsening a miss within six strips. A miss that's further away may get worse. Strips are saved from left to right.
 - A page is named after `against` if it's in the nearest inked strip to either side, and is off the other way by over half its tolerance. It has to be within six strips of the miss, or of a key that the blade would drag along.
 - After `stalled` or `gave_up`, another `RUN` tries again, and wastes more sheets if nothing has changed.
 - Locks, openings and the ink on the rollers carry over from one job to the next. The rollers are clean when the server starts.

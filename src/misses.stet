@@ -4,9 +4,7 @@ import ./blade { Blade, fully_open }
 import ./ink { Density }
 import ./layout { is_within_tolerance, Layout }
 import ./page { Page }
-
-// Ink that bleeds further than this many strips is too little to show in a reading.
-const bleed_reach = 6
+import ./rollers { bleed_reach }
 
 // What a forecast goes by. The layout alone can't show wear.
 pub type Basis = layout | sample

@@ -3,10 +3,14 @@
 // The film is linear in the openings, and the cost is convex in the film, so the planner only has
 // to go downhill. It tries moves of a shrinking size, and keeps each one that lowers the cost. Keys
 // only move in whole steps, so if that leaves a strip out, it tries moving them all at once.
-import ./blade { Blade, has_same_locks, keeps_locked_keys, Opening }
+//
+// But the way down can be too narrow for such moves, and the lowest cost can leave a loose strip
+// out. So each strip that's still out gets a rescue, which solves for a move that brings it in.
+import ./blade { Blade, fully_open, has_same_locks, keeps_locked_keys, Opening }
 import ./ink
 import ./layout { Layout, Window }
-import ./rollers
+import ./rollers { bleed_reach }
+import ./simplex { Limit }
 
 const step_sizes = [256, 128, 64, 32, 16, 8, 4, 2, 1]
 const max_sweeps = 200  // This bounds the work for each step size. A few are usually enough.
@@ -37,6 +41,11 @@ const strict_slope = 1_000_000.0 * slope_past_limit
 // would outweigh any gain beside it, and its neighbors would be left far out of tolerance.
 const ordinary_width = 0.11
 
+// A rescue aims this far inside a strip's limits. Rounding the keys to whole steps can take 0.0075
+// of that, and a sample that hasn't quite settled 0.002. It has to stay under the 0.02 to spare
+// with which a job is promised to be filled.
+const rescue_margin = 0.01
+
 spec fn only_moves_free_keys(before: Blade, after: Blade) -> Bool {
   keeps_locked_keys(before.keys, after.keys)
     and has_same_locks(before.keys, after.keys)
@@ -44,18 +53,28 @@ spec fn only_moves_free_keys(before: Blade, after: Blade) -> Bool {
 }
 
 // The film that a strip should have, and how much thinner or thicker it may be.
-data Goal { aim: F64, room_below: F64, room_above: F64, weight: F64 }
+data Goal {
+  aim: F64,
+  room_below: F64,
+  room_above: F64,
+  weight: F64,
+  safe_low: F64,  // A rescue puts the film between these two.
+  safe_high: F64,
+}
 
 // If a strip's pages clash, its window is inside out, and the aim is halfway between them.
 fn Goal.new(window: Window) -> Goal {
   low = ink.to_float(min(window.lightest, window.darkest)) - rounding
   high = ink.to_float(max(window.lightest, window.darkest)) + rounding
   aim = ink.film_for((low + high) / 2.0)
+  margin = min(rescue_margin, (high - low) / 3.0)
   Goal {
     aim,
     room_below: aim - ink.film_for(low),
     room_above: ink.film_for(high) - aim,
     weight: min((high - low) / ordinary_width, 1.0),
+    safe_low: ink.film_for(low + margin),
+    safe_high: ink.film_for(high - margin),
   }
 }
 
@@ -63,6 +82,8 @@ fn Goal.new(window: Window) -> Goal {
 fn Goal.error(self, film: F64) -> F64 {
   if film < @aim { (@aim - film) / @room_below } else { (film - @aim) / @room_above }
 }
+
+fn Goal.accepts(self, film: F64) -> Bool { @error(film) < 1.0 }
 
 fn strip_cost(goal: Goal?, film: F64, slope: F64) -> F64 {
   // A blank strip only has a slight wish to save ink.
@@ -125,8 +146,12 @@ fn Search.improve(edit self, edit blade: Blade, first: Size, steps: Int) -> Bool
   false
 }
 
+fn Search.is_out(self, strip: Size) -> Bool {
+  @goals[strip] is some(goal) and not goal.accepts(@film[strip])
+}
+
 fn Search.is_within_limits(self) -> Bool {
-  every strip, goal in @goals { goal is not some(wanted) or wanted.error(@film[strip]) < 1.0 }
+  every strip in 0..@film.size { not @is_out(strip) }
 }
 
 // New openings for the first so many keys, with the change of film and the cost that they'd give.
@@ -198,6 +223,88 @@ fn Search.fine_tune(edit self, edit blade: Blade, slope: F64) -> Bool {
   @is_within_limits()
 }
 
+// Returns the limits that the keys' travel, their locks and the blade put on a move of each key.
+fn limits_on_moves(blade: Blade) -> List<Limit> {
+  var limits = List<Limit>()
+  for i, key in blade.keys {
+    var weights = List.filled(blade.keys.size, 0.0)
+    weights[i] = 1.0
+    (low, high) = if key.is_locked { (0, 0) } else { (-key.opening, fully_open - key.opening) }
+    limits.push(Limit { weights, low: F64(low), high: F64(high) })
+    if i == 0 { continue }
+
+    weights[i - 1] = -1.0
+    bent = key.opening - blade.keys[i - 1].opening
+    limits.push(Limit { weights, low: F64(-blade.bend - bent), high: F64(blade.bend - bent) })
+  }
+
+  limits
+}
+
+// Returns the nearest setting that puts these strips safely inside their limits, if there is one.
+fn Search.nearest_setting(self, blade: Blade, strips: [Size]) -> Blade? {
+  claim if result is some(moved) { only_moves_free_keys(blade, moved) }
+
+  limits = limits_on_moves(blade) + strips.map(strip => {
+    goal = @goals[strip] else panic("a blank strip is never out")
+    weights = @responses.map(response => response[strip])
+    Limit { weights, low: goal.safe_low - @film[strip], high: goal.safe_high - @film[strip] }
+  })
+
+  // The blade's limits are whole numbers, so rounding keeps to them.
+  var moved = copy blade
+  for key, steps in try simplex.smallest_within(blade.keys.size, limits) {
+    opening = (F64(blade.keys[key].opening) + steps).round().to_int(0, fully_open)
+      else panic("a move keeps to the key's travel")
+    moved.set(key, opening) catch _ { panic("a move keeps to the blade and its locks") }
+  }
+
+  moved
+}
+
+fn Search.film_after(self, blade: Blade, moved: Blade) -> List<F64> {
+  var film = copy @film
+  for key, responses in @responses {
+    steps = moved.keys[key].opening - blade.keys[key].opening
+    for strip, response in responses { film[strip] += F64(steps) * response }
+  }
+
+  film
+}
+
+// Brings a strip within its limits, unless that would put a good strip out, or a bad one nearby
+// further out. If a move would, it looks for one that holds those strips in too. A bad strip that's
+// far away has no say, since its page is lost either way.
+fn Search.rescue(edit self, edit blade: Blade, strip: Size) {
+  claim only_moves_free_keys(old blade, blade)
+
+  var held: List<Size> = [strip]
+  for _ in 0..@film.size {
+    moved = @nearest_setting(blade, held) else return
+    film = @film_after(blade, moved)
+    var harmed = List<Size>()
+    for other, goal in @goals {
+      wanted = goal else continue
+      if wanted.accepts(film[other]) { continue }
+
+      // Rounding can put out a strip that's held, if it's too strict to have the whole margin.
+      if held.has(other) { return }
+      is_worse = wanted.error(film[other]) > wanted.error(@film[other])
+      is_near = (other - strip).abs() <= bleed_reach
+      if not @is_out(other) or (is_worse and is_near) { harmed.push(other) }
+    }
+
+    if harmed.is_empty() {
+      blade = moved
+      @film = film
+      @cost = @cost_with(List.filled(@film.size, 0.0))
+      return
+    }
+
+    held += harmed
+  }
+}
+
 // Moves the keys to suit the layout, given the film that they give where they are. Returns the
 // film that's expected once the move has taken effect.
 pub fn adjust(edit blade: Blade, layout: Layout, take film: List<F64>) -> List<F64> {
@@ -223,9 +330,16 @@ pub fn adjust(edit blade: Blade, layout: Layout, take film: List<F64>) -> List<F
   // A strict search pushes good strips to their very limits, so it's only used if it saves the
   // sheet.
   var strict = copy search, strained = copy blade
-  if not strict.fine_tune(edit strained, strict_slope) { return search.film }
-  blade = strained
-  strict.film
+  if strict.fine_tune(edit strained, strict_slope) {
+    blade = strained
+    return strict.film
+  }
+
+  for strip in 0..layout.strip_count {
+    if search.is_out(strip) { search.rescue(edit blade, strip) }
+  }
+
+  search.film
 }
 
 // Sets the keys from the layout alone, as if none were worn. Returns the film that's expected.

@@ -15,6 +15,9 @@ const solid_take = 0.18  // What the paper takes, if the whole strip is covered.
 const backflow = 0.06    // What goes back to the fountain.
 const bleed = 0.05       // What goes to each neighbor.
 
+// Ink that bleeds further than this many strips is too little to show in a reading.
+pub const bleed_reach = 6
+
 // This many sheets after a change, every strip is within one reading of where it will end. The
 // slowest case is a blank strip that has to drain from fully open, by backflow alone.
 pub const settle_sheets = travel_sheets + 140

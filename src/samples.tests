@@ -167,7 +167,10 @@ fn taut_setting(key_count: KeyCount, bend: Bend, edit rng: random.Rng) -> Blade 
   var setting = Blade(key_count, bend), opening = rng.below(1001), slope = -bend
   for key in 0..key_count {
     setting.set(key, opening)
-    if rng.chance(0.3) { slope = [-bend, bend, rng.between(-bend, bend)][rng.below(3)] }
+    if rng.chance(0.3) {
+      slope = [-bend, bend, rng.between(-bend, bend)][rng.below(3)]
+    }
+
     opening = (opening + slope).clamp(0, 1000)
   }
 
@@ -177,7 +180,12 @@ fn taut_setting(key_count: KeyCount, bend: Bend, edit rng: random.Rng) -> Blade 
 // Makes a layout with loose pages beside strict ones, and a blade whose keys were left anywhere,
 // with some of them locked. On these rollers, a taut setting prints every strip with 0.02 to spare,
 // and most with no more than that. Only the first `width` strips may have pages or locks.
-pub fn taut_job(rollers: Rollers, bend: Bend, seed: Int, width: Size = max_keys) -> (Blade, Layout) {
+pub fn taut_job(
+  rollers: Rollers,
+  bend: Bend,
+  seed: Int,
+  width: Size = max_keys,
+) -> (Blade, Layout) {
   key_count: KeyCount = rollers.film.size
   var rng = random.new(seed), sheet = Layout(key_count, 1)
   setting = taut_setting(key_count, bend, edit rng)
