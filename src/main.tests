@@ -822,6 +822,82 @@ test "without --inks, ink= is a word like any other" {
   })
 }
 
+// ## Giving up
+
+const no_conflicts = "OK clashes=0 misses=0 basis=layout"
+
+test "a worn press that gives up by itself names the page that was out" {
+  with_options("--keys 6 --seed 3", () => {
+    preset_row(["photo 1 1 1.42 0.05 76 69 88", "ad 1 4 1.40 0.05 24 33 11"])
+    expect send("a", "RUN j 5000")
+      .ends_with("\nOK gave_up printed=2000 job=j ordered=1000 good=0 wasted=2000")
+
+    strips = send("a", "STRIPS j")
+    expect strips.count(" ok ") == 5 and strips.lines()[3].contains(" density=1.46 dark ")
+    expect send("a", "CONFLICTS j")
+      == "spoiled ad strip=4 density=1.46 dark\n{no_conflicts} spoiled=1"
+  })
+}
+
+// Keeps the press from ever taking a sample, with one ink too light and the other too dark.
+fn with_press_that_gave_up(scenario: fn()) {
+  with_options("--keys 2 --wear 0 --inks cyan,black", () => {
+    for request in [
+      "JOB j 1000 2",
+      "PAGE top 1 1 1.40 0.05 50 50 ink=cyan",
+      "PAGE low 2 1 1.40 0.40 50 50 ink=cyan",
+      "PAGE low 2 1 1.40 0.05 50 50 ink=black",
+      "PRESET",
+      "SET 1 250 ink=cyan",
+      "SET 1 300 ink=black",
+      "SET 2 300 ink=black",
+    ] {
+      expect send("a", request) == "OK"
+    }
+
+    for round in 1..20 {
+      expect send("a", "SET 2 {250 + round % 2} ink=cyan\nRUN j 100").starts_with("OK\nOK paused ")
+    }
+
+    expect send("a", "CONFLICTS j") == no_conflicts
+    expect send("a", "SET 2 250 ink=cyan\nRUN j 100")
+      == "OK\nOK gave_up printed=100 job=j ordered=1000 good=0 wasted=2000"
+    scenario()
+  })
+}
+
+test "after giving up, CONFLICTS lists each page and strip that was out on the last sheet" {
+  // None of these prints a sheet, or changes a target.
+  requests = each(
+    "CONFLICTS j",
+    "SET 1 314 ink=cyan\nLOCK 1 ink=cyan\nUNLOCK 1 ink=cyan\nSERVICE 1 ink=black",
+    "TARGET j top 1.41 0.05 ink=black\nRUN k 1\nCANCEL k",
+    "JOB k 1 1\nPAGE p 1 1 1.40 0.05 50 ink=cyan\nPRESET",
+  )
+  with_press_that_gave_up(() => {
+    _ = send("b", requests)
+    expect send("a", "CONFLICTS j") == """
+      spoiled top strip=1 density=1.18 light ink=cyan
+      spoiled top strip=2 density=1.18 light ink=cyan
+      spoiled low strip=1 density=1.73 dark ink=black
+      spoiled low strip=2 density=1.73 dark ink=black
+      OK clashes=0 misses=0 basis=layout spoiled=4
+      """
+  })
+}
+
+test "that lasts until the next sheet, target or job" {
+  requests = each(
+    "RUN j 1",
+    "TARGET j top 1.41 0.05 ink=cyan",
+    "CANCEL j\nJOB j 1 1\nPAGE top 1 1 1.40 0.05 50 ink=cyan\nPRESET",
+  )
+  with_press_that_gave_up(() => {
+    expect not send("b", requests).contains("ERR ")
+    expect send("a", "CONFLICTS j") == no_conflicts
+  })
+}
+
 // ## Servicing a key
 
 fn service_all_keys(ink: Str) {
