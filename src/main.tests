@@ -1048,6 +1048,7 @@ type Client {
   wasted: Int = 0,
   last_change: Int = 0,
   last_retarget: Int = 0,
+  has_given_up: Bool = false,  // The last sheet ended in gave_up, and no target has changed since.
 }
 
 const client_keys = 6
@@ -1088,6 +1089,22 @@ fn Client.check_run(edit self, sheets: Int) {
 
   expect not @check_keys() or not corrections.is_empty()
   (@good, @wasted) = (good, wasted)
+  @has_given_up = reply.contains("OK gave_up ")
+}
+
+fn Client.check_set(edit self, key: KeyIndex, opening: blade.Opening) {
+  is_set = send("b", "SET {key + 1} {opening}") == "OK"
+  if @check_keys() { @last_change = @good + @wasted }
+  expect is_set == (@keys[key].0 == opening)
+}
+
+// Nudges a key before each sample is due, which makes the press give up unless its color is good.
+fn Client.meddle(edit self, key: KeyIndex) {
+  for _ in 0..14 {
+    @check_set(key, (@keys[key].0 - 1).abs())
+    @check_run(150)
+    if @has_given_up { return }
+  }
 }
 
 fn inked_strips(page: Page) -> List<Int> {
@@ -1119,18 +1136,46 @@ fn Client.clash_lines(self) -> List<Text> {
   lines
 }
 
+fn density_in(line: Str) -> Density {
+  value = line.words().filter_map(word => word.strip_prefix("density=")).first()
+  Density.read(value else "") else panic("no density: {line}")
+}
+
+// Works out from STRIPS which pages were out on the last sheet, if the press gave up on it.
+fn Client.spoiled_lines(self) -> List<Text> {
+  var lines = List<Text>()
+  if not @has_given_up { return lines }
+  strips = send("a", "STRIPS j")
+  for i, line in strips.lines()[..client_keys] {
+    density = density_in(line)
+    for page in @pages {
+      if not inked_strips(page).has(i + 1) or suits(page, density) { continue }
+      direction = if density < page.target { "light" } else { "dark" }
+      lines.push("spoiled {page.name} strip={i + 1} density={density} {direction}")
+    }
+  }
+
+  lines
+}
+
 fn Client.check_conflicts(self) {
-  (reply, clashes) = (send("a", "CONFLICTS j"), @clash_lines())
-  lines = reply.lines().map(line => Text(line))
+  (reply, clashes, spoiled) = (send("a", "CONFLICTS j"), @clash_lines(), @spoiled_lines())
+  var lines = reply.lines().map(line => Text(line))
+  closing = lines.pop() else panic("a reply has a last line")
+
+  // The press never gives up without naming a page.
+  expect not @has_given_up or (lines.size > 0 and closing.ends_with(" spoiled={spoiled.size}"))
+  expect @has_given_up or not closing.contains("spoiled")
+  expect lines.split_off(lines.size - spoiled.size) == spoiled
+
   expect lines.filter(line => line.starts_with("clash ")) == clashes
   expect number_in(reply, "clashes") == clashes.size
-  expect number_in(reply, "misses") == lines.size - clashes.size - 1
-  for line in lines[clashes.size..lines.size - 1] {
-    ["miss", name, _, reading, direction, cause, ..] =
+  expect number_in(reply, "misses") == lines.size - clashes.size
+  for line in lines[clashes.size..] {
+    ["miss", name, _, _, direction, cause, ..] =
       line.words().list() else panic("not a miss: {line}")
     page = @pages.first_where(page => page.name == name) else panic("no such page: {line}")
-    density = Density.read(reading.trim_prefix("density=")) else panic("no density: {line}")
-    strip = number_in(line, "strip")
+    (strip, density) = (number_in(line, "strip"), density_in(line))
     expect inked_strips(page).has(strip) and not suits(page, density)
     expect direction == if density < page.target { "light" } else { "dark" }
     expect (cause == "cause=locked") == @keys[strip - 1].1
@@ -1140,6 +1185,7 @@ fn Client.check_conflicts(self) {
 fn Client.check_retarget(edit self, index: Size, target: Target, tolerance: Tolerance) {
   @pages[index] = Page { ..@pages[index], target, tolerance }
   @last_retarget = @good + @wasted
+  @has_given_up = false
   page = @pages[index]
   others = @pages.filter(other => other != page and not shared_strips(page, other).is_empty())
   lines = others.map(other => "affects {other.name} strips={shared_strips(page, other)}\n")
@@ -1168,6 +1214,7 @@ type Stretch = Int where 1 <= it <= 1200
 
 type Command =
   | set(KeyIndex, blade.Opening)
+  | meddle(KeyIndex)
   | set_lock(KeyIndex, Bool)
   | service(KeyIndex)
   | retarget(page: u8, target: Target, tolerance: Tolerance)
@@ -1195,11 +1242,8 @@ test "on any job, the replies agree with what a client can work out" (
     var is_worn = [true; client_keys]
     for command in commands + [:run(1000)] {
       match command {
-        :set(key, opening) => {
-          is_set = send("b", "SET {key + 1} {opening}") == "OK"
-          if client.check_keys() { client.last_change = client.good + client.wasted }
-          expect is_set == (client.keys[key].0 == opening)
-        }
+        :set(key, opening) => client.check_set(key, opening)
+        :meddle(key) => client.meddle(key)
         :set_lock(key, is_locked) => {
           expect send("b", "{if is_locked { "LOCK" } else { "UNLOCK" }} {key + 1}") == "OK"
           client.keys[key].1 = is_locked
