@@ -22,6 +22,7 @@ Each holds for every ink.
 10. `SERVICE` changes no opening, lock, target or count, and no other key's wear, in any ink.
 11. On an unworn press, if the blade and the locks allow a setting with 0.02 to spare in every strip, my job is filled and has no miss, wherever the keys were left.
 12. Nor are such pages listed because of other pages too far away for the ink or the blade to reach.
+13. Straight after `gave_up`, `CONFLICTS` always names a page.
 
 ## Other rules that a user would notice
 - Any refused request, other than `ERR busy`, discards that connection's draft. So a pipelined `PRESET` can't start a job with a page missing.

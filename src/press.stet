@@ -15,6 +15,7 @@ import ./planner
 import ./refusal { Refusal }
 import ./rollers { has_same_wear, repairs_one_key, Rollers, settle_sheets }
 import ./sampler { Delay, Sampler, Sheet }
+import ./spoilage { Spoiled }
 
 // The press gives up after wasting this many sheets without a good sample. With the longest delay,
 // that's time for seven corrections.
@@ -35,8 +36,9 @@ pub type Press {
   pub readonly last_sheet: Sheet? = none,
   pub readonly sampler: Sampler,
   rollers: List<Rollers>,
-  coverage: List<List<F64>> = [],          // The job's coverage, which every sheet needs.
-  pub readonly fruitless_waste: Size = 0,  // Sheets wasted since the last good sample or stop.
+  coverage: List<List<F64>> = [],           // The job's coverage, which every sheet needs.
+  pub readonly fruitless_waste: Size = 0,   // Sheets wasted since the last good sample or stop.
+  pub readonly has_given_up: Bool = false,  // It gave up on the last sheet, with these targets.
 
   // Only proofs see these, so they take no memory. Each starts again with a new job.
   history: ProofOnly<List<Sheet>> = proof_only([]),  // Every sheet so far.
@@ -107,6 +109,17 @@ pub type Press {
     if @printed() == old @printed() { @wasted_in_a_row == old @wasted_in_a_row }
   }
   claim @is_keeping_track_of_waste()
+
+  // The press only gives up on a sheet that's out of tolerance. It remembers that until another
+  // sheet is printed, a target changes or the job leaves.
+  claim if @has_given_up {
+    @job is some(job)
+      and @last_sheet is some(sheet)
+      and not is_good_sheet(job.layouts, sheet.densities)
+  }
+  claim every method except [preset, retarget, cancel] {
+    if @printed() == old @printed() { @has_given_up == old @has_given_up }
+  }
 
 // The press's own count of waste is never behind by more than the time that a sample takes.
 spec fn Press.is_keeping_track_of_waste(self) -> Bool {
@@ -241,6 +254,7 @@ pub fn Press.preset(edit self, take job: Job) {
   @retargeted_at = proof_only(0)
   @wasted_in_a_row = proof_only(0)
   @fruitless_waste = 0
+  @has_given_up = false
   @sampler = Sampler(@sampler.delay)
 }
 
@@ -270,12 +284,15 @@ pub fn Press.retarget(
     identical(self, old self)
   }
 
-  claim if succeeds { @sampler.in_hand is none and @retargeted_at == @printed() }
+  claim if succeeds {
+    @sampler.in_hand is none and @retargeted_at == @printed() and not @has_given_up
+  }
 
   edit job = @job else fail Refusal.no_such_job
   if job.name != name { fail Refusal.no_such_job }
   job.retarget(ink, page, target, tolerance)
   @sampler.resample()
+  @has_given_up = false
   @retargeted_at = proof_only(@printed())
 }
 
@@ -286,6 +303,7 @@ pub fn Press.cancel(edit self, name: Name) -> Job {
 
   job = copy @job_named(name)
   @job = none
+  @has_given_up = false
   job
 }
 
@@ -361,6 +379,10 @@ pub fn Press.print(edit self, limit: Size) -> Event? {
   claim has_bounded_waste(old self, self, result)
   claim terminates
 
+  // It remembers giving up, until the next sheet.
+  claim if result == :gave_up { @has_given_up }
+  claim if @has_given_up and @printed() > old @printed() { result == :gave_up }
+
   // The keys only move for a sample that was printed after the last change took effect.
   claim if has_any_moved(old @blades, @blades) {
     result is some(:corrected(sample, _)) and sample > old @sampler.changed_at + promised_wait
@@ -382,6 +404,7 @@ pub fn Press.print(edit self, limit: Size) -> Event? {
     invariant has_counted_sheets(old self, self) and @printed() == old @printed() + done
     invariant @blades == old @blades and @sampler.changed_at == old @sampler.changed_at
     invariant has_bounded_waste(old self, self, none)
+    invariant @has_given_up == (done == 0 and old @has_given_up)
 
     if @print_sheet() is some(event) { return event }
   }
@@ -411,6 +434,8 @@ fn Press.print_sheet(edit self) -> Event? {
     @blades == old @blades
   }
 
+  claim @has_given_up == (result == :gave_up)
+
   for ink, blade in @blades { @rollers[ink].turn(blade.openings(), @coverage[ink]) }
 
   sheet = Sheet { number: @printed() + 1, densities: @rollers.map(each => readings(each.film)) }
@@ -420,12 +445,14 @@ fn Press.print_sheet(edit self) -> Event? {
   is_waste = job.wasted > wasted_before
   if is_waste { @fruitless_waste += 1 }
   @last_sheet = sheet
+  @has_given_up = false
   @history = proof_only(@history + [sheet])
   @wasted_in_a_row = proof_only(if is_waste { @wasted_in_a_row + 1 } else { 0 })
   if job.is_filled() { return :filled }
 
   sample = @sampler.observe(sheet)
   event: Event? = if @fruitless_waste >= max_fruitless_waste {
+    @has_given_up = true
     :gave_up
   } else {
     @correct(try sample)
@@ -521,6 +548,19 @@ fn is_worth_trying(layout: Layout, measured: [Density], expected: [Density]) -> 
 // so little.
 fn is_too_close_to_call(layout: Layout, plan: Forecast, is_at_rest: Bool) -> Bool {
   not is_at_rest and not layout.accepts(plan.densities) and layout.almost_accepts(plan.densities)
+}
+
+// ## Finding what's wrong
+
+// Lists the pages that were out in each ink, on the sheet that the press has just given up on.
+pub fn Press.spoiled(self) -> List<List<Spoiled>>? {
+  // Whenever the press has given up, it names a page.
+  claim (result is not none) == @has_given_up
+  claim if result is some(inks) { inks.any(pages => not pages.is_empty()) }
+
+  if not @has_given_up { return none }
+  (some(job), some(sheet)) = (@job, @last_sheet) else panic("it gave up on a sheet of a job")
+  List.filled_by(job.layouts.size, ink => spoilage.find(job.layouts[ink], sheet.densities[ink]))
 }
 
 // Says how well the press could print one of a job's inks, without moving a key. It goes by the

@@ -65,6 +65,7 @@ pub fn strips(press: Press, inks: Inks, name: Name) -> Text {
 
 pub fn conflict_list(press: Press, inks: Inks, name: Name) -> Text {
   var reply = "", clash_count = 0, miss_count = 0, basis = Basis.sample
+  spoiled = press.spoiled()
   for ink, layout in press.job_named(name).layouts {
     line_end = inks.line_end(ink)
     for clash in clashes(layout) {
@@ -77,14 +78,27 @@ pub fn conflict_list(press: Press, inks: Inks, name: Name) -> Text {
     if forecast.basis is :layout { basis = :layout }
     for miss in misses.find(layout, forecast) {
       reply.add("miss {miss.page} strip={miss.strip + 1} density={forecast.densities[miss.strip]}")
-      reply.add(" {if miss.is_light { "light" } else { "dark" }} cause={miss.cause.name}")
+      reply.add(" {direction(miss.is_light)} cause={miss.cause.name}")
       if not miss.rivals.is_empty() { reply.add(" against={miss.rivals.join(",")}") }
       reply.add(line_end)
       miss_count += 1
     }
+
+    if spoiled is some(by_ink) {
+      for each in by_ink[ink] {
+        reply.add("spoiled {each.page} strip={each.strip + 1} density={each.density}")
+        reply.add(" {direction(each.is_light)}{line_end}")
+      }
+    }
   }
 
-  reply + "OK clashes={clash_count} misses={miss_count} basis={basis.name}"
+  reply.add("OK clashes={clash_count} misses={miss_count} basis={basis.name}")
+  if spoiled is some(by_ink) { reply.add(" spoiled={by_ink.sum(pages => pages.size)}") }
+  reply
+}
+
+fn direction(is_light: Bool) -> Str {
+  if is_light { "light" } else { "dark" }
 }
 
 // Lists the pages above and below this one, whose color changes along with it.
