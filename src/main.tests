@@ -822,9 +822,52 @@ test "without --inks, ink= is a word like any other" {
   })
 }
 
-// ## Giving up
+// ## Locks that spoil a job
 
 const no_conflicts = "OK clashes=0 misses=0 basis=layout"
+
+test "a lock beside a photograph is named, along with the ink's other locks" {
+  with_options("", () => {
+    expect send("a", "LOCK 24\nLOCK 5") == "OK\nOK"
+    preset_row(["photo 1 1 1.40 0.05 70 80 80 70"])
+    before = send("a", "KEYS")
+    expect conflicts_of_row() == """
+      miss photo strip=3 density=D light cause=blade
+      miss photo strip=4 density=D light cause=blade
+      locks keys=5,24
+      OK clashes=0 misses=2 basis=layout
+      """
+
+    expect send("a", "KEYS") == before
+    expect send("a", "UNLOCK 5\nCONFLICTS j") == "OK\n{no_conflicts}"
+    expect send("a", "RUN j 5000").contains("OK filled ")
+  })
+}
+
+test "a lock is named when the miss is in another page, before a stall and after it" {
+  with_options("--keys 5 --wear 0", () => {
+    expect send("a", "SET 3 346\nLOCK 3") == "OK\nOK"
+    preset_row(["left 1 1 1.40 0.30 56 48", "photo 1 3 1.40 0.05 35", "right 1 4 1.40 0.30 36 35"])
+    lines = "miss left strip=2 density=D light cause=bleed against=photo\nlocks keys=3"
+    expect conflicts_of_row() == "{lines}\nOK clashes=0 misses=1 basis=layout"
+    expect send("a", "RUN j 5000").contains("OK stalled ")
+    expect conflicts_of_row() == "{lines}\nOK clashes=0 misses=1 basis=sample"
+    expect send("a", "UNLOCK 3\nRUN j 5000").contains("OK filled ")
+  })
+}
+
+test "no lock is named if unlocking wouldn't help" {
+  with_options("--wear 0", () => {
+    expect send("a", "LOCK 1") == "OK"
+    preset_row(solid_and_text)
+    expect conflicts_of_row() == """
+      miss solid strip=23 density=D light cause=blade against=text
+      OK clashes=0 misses=1 basis=layout
+      """
+  })
+}
+
+// ## Giving up
 
 test "a worn press that gives up by itself names the page that was out" {
   with_options("--keys 6 --seed 3", () => {
@@ -895,6 +938,37 @@ test "that lasts until the next sheet, target or job" {
   with_press_that_gave_up(() => {
     expect not send("b", requests).contains("ERR ")
     expect send("a", "CONFLICTS j") == no_conflicts
+  })
+}
+
+// Cyan has a clash, and a miss that's due to its lock. Black's lock does no harm.
+test "each ink lists its clashes, its misses, its locks and then its spoiled pages" {
+  with_options("--keys 4 --wear 0 --inks cyan,black", () => {
+    for request in [
+      "LOCK 4 ink=cyan",
+      "LOCK 4 ink=black",
+      "JOB j 10 2",
+      "PAGE c 1 4 1.40 0.05 50 ink=cyan",
+      "PAGE b 2 1 1.00 0.05 50 ink=cyan",
+      "PAGE a 1 1 1.50 0.05 50 ink=cyan",
+      "PAGE a 1 1 1.50 0.05 50 ink=black",
+      "PRESET",
+    ] {
+      expect send("a", request) == "OK"
+    }
+
+    for round in 1..=20 { _ = send("a", "SET 1 {round} ink=black\nRUN j 100") }
+
+    expect conflicts_of_row() == """
+      clash b a strips=1 ink=cyan
+      miss c strip=4 density=D light cause=locked ink=cyan
+      locks keys=4 ink=cyan
+      spoiled b strip=1 density=D dark ink=cyan
+      spoiled a strip=1 density=D light ink=cyan
+      spoiled c strip=4 density=D light ink=cyan
+      spoiled a strip=1 density=D light ink=black
+      OK clashes=1 misses=1 basis=layout spoiled=4
+      """
   })
 }
 
