@@ -1172,6 +1172,12 @@ fn Client.check_set(edit self, key: KeyIndex, opening: blade.Opening) {
   expect is_set == (@keys[key].0 == opening)
 }
 
+fn Client.check_set_lock(edit self, key: KeyIndex, is_locked: Bool) {
+  expect send("b", "{if is_locked { "LOCK" } else { "UNLOCK" }} {key + 1}") == "OK"
+  @keys[key].1 = is_locked
+  expect not @check_keys()
+}
+
 // Nudges a key before each sample is due, which makes the press give up unless its color is good.
 fn Client.meddle(edit self, key: KeyIndex) {
   for _ in 0..14 {
@@ -1232,6 +1238,21 @@ fn Client.spoiled_lines(self) -> List<Text> {
   lines
 }
 
+// Finds out whether the locks are to blame, by unlocking every key and asking again.
+fn Client.locks_line(self, miss_count: Int) -> Text? {
+  var locked = List<Text>()
+  for i, (_, is_locked) in @keys {
+    if is_locked { locked.push("{i + 1}") }
+  }
+
+  if miss_count == 0 or locked.is_empty() { return none }
+  for key in locked { expect send("b", "UNLOCK {key}") == "OK" }
+  is_mended = number_in(send("b", "CONFLICTS j"), "misses") == 0
+  for key in locked { expect send("b", "LOCK {key}") == "OK" }
+
+  if is_mended { "locks keys={locked.join(",")}" } else { none }
+}
+
 fn Client.check_conflicts(self) {
   (reply, clashes, spoiled) = (send("a", "CONFLICTS j"), @clash_lines(), @spoiled_lines())
   var lines = reply.lines().map(line => Text(line))
@@ -1241,6 +1262,7 @@ fn Client.check_conflicts(self) {
   expect not @has_given_up or (lines.size > 0 and closing.ends_with(" spoiled={spoiled.size}"))
   expect @has_given_up or not closing.contains("spoiled")
   expect lines.split_off(lines.size - spoiled.size) == spoiled
+  if @locks_line(number_in(closing, "misses")) is some(line) { expect lines.pop() == line }
 
   expect lines.filter(line => line.starts_with("clash ")) == clashes
   expect number_in(reply, "clashes") == clashes.size
@@ -1288,6 +1310,7 @@ type Stretch = Int where 1 <= it <= 1200
 
 type Command =
   | set(KeyIndex, blade.Opening)
+  | jam(KeyIndex, blade.Opening)
   | meddle(KeyIndex)
   | set_lock(KeyIndex, Bool)
   | service(KeyIndex)
@@ -1317,12 +1340,12 @@ test "on any job, the replies agree with what a client can work out" (
     for command in commands + [:run(1000)] {
       match command {
         :set(key, opening) => client.check_set(key, opening)
-        :meddle(key) => client.meddle(key)
-        :set_lock(key, is_locked) => {
-          expect send("b", "{if is_locked { "LOCK" } else { "UNLOCK" }} {key + 1}") == "OK"
-          client.keys[key].1 = is_locked
-          expect not client.check_keys()
+        :jam(key, opening) => {
+          client.check_set(key, opening)
+          client.check_set_lock(key, true)
         }
+        :meddle(key) => client.meddle(key)
+        :set_lock(key, is_locked) => client.check_set_lock(key, is_locked)
         :service(key) => {
           before = send("a", "STATUS")
           expect send("b", "SERVICE {key + 1}") == "OK"
