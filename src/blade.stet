@@ -68,6 +68,20 @@ pub fn Blade.key_count(self) -> KeyCount { @keys.size }
 
 pub fn Blade.openings(self) -> List<Opening> { @keys.map(key => key.opening) }
 
+pub fn Blade.locked_keys(self) -> List<Size> {
+  var locked = List<Size>()
+  for i, key in @keys {
+    if key.is_locked { locked.push(i) }
+  }
+
+  locked
+}
+
+// Returns a copy with the same openings, and no locks.
+pub fn Blade.unlocked(self) -> Blade {
+  Blade { keys: @keys.map(key => Key { ..key, is_locked: false }), bend: @bend }
+}
+
 pub fn Blade.keys_moved_since(self, earlier: Blade) -> Size {
   require earlier.keys.size == @keys.size
 

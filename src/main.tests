@@ -664,6 +664,7 @@ test "one ink's lock stalls the run, and no other ink moves until it's freed" {
     expect keys_of("magenta") == "322 358 313 251"
     expect send("a", "CONFLICTS j") == """
       miss text strip=4 density=0.95 light cause=locked ink=black
+      locks keys=4 ink=black
       OK clashes=0 misses=1 basis=sample
       """
 
@@ -740,8 +741,10 @@ test "conflicts come ink by ink, with pages in the order of that ink's lines, an
     expect send("a", "CONFLICTS j") == """
       clash a b strips=1 ink=cyan
       miss c strip=4 density=0.71 light cause=locked ink=cyan
+      locks keys=4 ink=cyan
       clash b a strips=1 ink=black
       miss c strip=4 density=0.71 light cause=locked ink=black
+      locks keys=4 ink=black
       OK clashes=2 misses=2 basis=layout
       """
   })

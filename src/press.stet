@@ -566,7 +566,21 @@ pub fn Press.spoiled(self) -> List<List<Spoiled>>? {
 // Says how well the press could print one of a job's inks, without moving a key. It goes by the
 // latest sample if that's still current, and otherwise by the layout alone, which can't show wear.
 pub fn Press.forecast(self, name: Name, ink: Size) -> Forecast {
-  (blade, layout) = (@blades[ink], @job_named(name).layouts[ink])
+  @forecast_from(@blades[ink], @job_named(name).layouts[ink], ink)
+}
+
+// Call this for an ink that has a miss. It returns all that ink's locked keys if there would be no
+// miss without them, and otherwise none of them.
+pub fn Press.locks_to_blame(self, name: Name, ink: Size) -> List<Size> {
+  (locked, layout) = (@blades[ink].locked_keys(), @job_named(name).layouts[ink])
+  if locked.is_empty() { return [] }
+
+  unlocked = @forecast_from(@blades[ink].unlocked(), layout, ink)
+  if misses.find(layout, unlocked).is_empty() { locked } else { [] }
+}
+
+// The blade has to have that ink's openings, but may have other locks.
+fn Press.forecast_from(self, blade: Blade, layout: Layout, ink: Size) -> Forecast {
   sample = @sampler.measured else return plan_preset(blade, layout)
   measured = sample.densities[ink]
   if layout.accepts(measured) {

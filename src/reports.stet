@@ -70,18 +70,24 @@ pub fn conflict_list(press: Press, inks: Inks, name: Name) -> Text {
     line_end = inks.line_end(ink)
     for clash in clashes(layout) {
       (a, b) = (layout.pages[clash.first], layout.pages[clash.second])
-      reply.add("clash {a.name} {b.name} strips={strip_list(a.strips_shared_with(b))}{line_end}")
+      reply.add("clash {a.name} {b.name} strips={number_list(a.strips_shared_with(b))}{line_end}")
       clash_count += 1
     }
 
     forecast = press.forecast(name, ink)
     if forecast.basis is :layout { basis = :layout }
-    for miss in misses.find(layout, forecast) {
+    found = misses.find(layout, forecast)
+    for miss in found {
       reply.add("miss {miss.page} strip={miss.strip + 1} density={forecast.densities[miss.strip]}")
       reply.add(" {direction(miss.is_light)} cause={miss.cause.name}")
       if not miss.rivals.is_empty() { reply.add(" against={miss.rivals.join(",")}") }
       reply.add(line_end)
       miss_count += 1
+    }
+
+    if not found.is_empty() {
+      locks = press.locks_to_blame(name, ink)
+      if not locks.is_empty() { reply.add("locks keys={number_list(locks)}{line_end}") }
     }
 
     if spoiled is some(by_ink) {
@@ -108,11 +114,11 @@ pub fn pages_in_line(layout: Layout, name: Name, line_end: Str) -> Text {
   for other in layout.pages {
     shared = page.strips_shared_with(other)
     if other.name == name or shared.is_empty() { continue }
-    reply.add("affects {other.name} strips={strip_list(shared)}{line_end}")
+    reply.add("affects {other.name} strips={number_list(shared)}{line_end}")
     count += 1
   }
 
   reply + "OK affected={count}"
 }
 
-fn strip_list(strips: [Size]) -> Text { strips.map(strip => "{strip + 1}").join(",") }
+fn number_list(positions: [Size]) -> Text { positions.map(i => "{i + 1}").join(",") }
