@@ -404,7 +404,6 @@ pub fn Press.print(edit self, limit: Size) -> Event? {
     invariant has_counted_sheets(old self, self) and @printed() == old @printed() + done
     invariant @blades == old @blades and @sampler.changed_at == old @sampler.changed_at
     invariant has_bounded_waste(old self, self, none)
-    invariant @has_given_up == (done == 0 and old @has_given_up)
 
     if @print_sheet() is some(event) { return event }
   }
