@@ -557,6 +557,13 @@ pub fn Press.spoiled(self) -> List<List<Spoiled>>? {
   claim (result is not none) == @has_given_up
   claim if result is some(inks) { inks.any(pages => not pages.is_empty()) }
 
+  // They're the pages that were out on the last sheet, in every ink.
+  claim if result is some(inks) {
+    @job is some(job) and @last_sheet is some(sheet) and every ink, layout in job.layouts {
+      ink < inks.size and inks[ink] == spoilage.find(layout, sheet.densities[ink])
+    }
+  }
+
   if not @has_given_up { return none }
   (some(job), some(sheet)) = (@job, @last_sheet) else panic("it gave up on a sheet of a job")
   List.filled_by(job.layouts.size, ink => spoilage.find(job.layouts[ink], sheet.densities[ink]))
