@@ -102,6 +102,20 @@ fn work_six_inks(port: net.Port) {
   preset_largest(edit producer, 0.11, endings)
   check_ending(ask(edit producer, "CONFLICTS big"), "OK clashes=46080 misses=0 ")
   check_ending(ask(edit producer, "RUN big 10000000"), "OK stalled ")
+
+  // It gives up if it never gets a sample. A strip's color suits one of its 16 pages at most.
+  for round in 1..=20 {
+    _ = ask(edit producer, "SET 1 {round}{endings[0]}")
+    check_ending(
+      ask(edit producer, "RUN big 100"),
+      if round < 20 { "OK paused " } else { "OK gave_up " },
+    )
+  }
+
+  report = ask(edit producer, "CONFLICTS big")
+  spoiled = report.count(line => line.starts_with("spoiled "))
+  if spoiled < 6 * 64 * 15 { panic("only {spoiled} pages were spoiled") }
+  check_ending(report, "OK clashes=46080 misses=0 basis=layout spoiled={spoiled}")
   check_ending(ask(edit producer, "CANCEL big"), "OK canceled job=big ordered=10000000 good=0 ")
 
   preset_largest(edit producer, 0.00, endings)
