@@ -3,9 +3,7 @@
 ## Open questions about the spec
 - **When has a change taken effect?** Ink on rollers approaches its new level and never quite arrives. Here a change has taken effect after 150 sheets, by when even the slowest strip is within one reading (0.01) of where it will end. That holds for a move of any key of any ink, for the repair of a worn key, and for a new job's plates. A new target moves no ink, so it takes effect with the next sheet.
 - **Do good sheets stay good when a target changes?** They do. A sheet is judged once, by the targets that held when it was printed.
-- **Should anything survive a restart, or need a sign-in?** The spec asks for neither. The press is kept in memory, and anyone who can reach its port may work it.
-- **Is a `SERVICE` during a job a change to wait for?** The ticket doesn't say, but a repair changes how much ink flows, so rule 3 applies. Repairing a worn key, even a shut one, starts the wait for a sample again for all inks, as a move does. Servicing a key that isn't worn changes nothing, so it starts no wait.
-- **Is ink that has left a key, but not reached the plate, already on the rollers?** Here it is. So it arrives as the worn key fed it, and a repair first shows on the eleventh sheet, as a move does.
+- **How far away is too far for the ink or the blade to reach?** Here pages are out of reach if the one can be given its color without putting the other out. A page that misses anyway has no say in a strip that's more than six away. README.md has the distances from trials.
 
 ## Rules that must always hold
 Each holds for every ink.
@@ -32,7 +30,8 @@ Each holds for every ink.
 - `TARGET` gets `ERR no_such_page` only if the job has no such page in any ink. A page that was given an ink with no coverage still has that ink.
 - An ink's keys are left alone while its samples are within tolerance, even if they're off the target.
 - A color that's just 0.01 out only stalls on a sample more than 300 sheets past the last move or repair of any ink's key. So such a job may waste more sheets before it stalls than that ink would alone.
-- The press doesn't learn how its keys are worn.
+- Repairing a worn key, even a shut one, is a change under rule 3. Servicing a key that isn't worn changes nothing, so it starts no wait.
+- Ink that has left a key arrives as the worn key fed it, so a repair first shows on the eleventh sheet, as a move does.
 - A key that's set by hand will be corrected like any other, unless it's locked.
 - Where pages clash, the press aims halfway between their limits. Every such sheet is waste.
 - Where no setting suits every strip, a strip that's stricter than ± 0.05 pulls on its neighbors no harder than one of ± 0.05. A looser strip gives way first, and may be the one that's reported as a miss.
