@@ -7,18 +7,26 @@ import ./samples { careless_job }
 
 with scenarios
 
-// Starts a press with four keys, and runs `scenario` against it.
-fn with_worn_server(wear: Str, scenario: fn()) {
-  settings = ["--listen", "127.0.0.1:8090", "--keys", "4", "--wear", wear]
+// Starts a press that has the default options, apart from these, and runs `scenario` against it.
+fn with_options(options: Str, scenario: fn()) {
+  settings = "--listen 127.0.0.1:8090 {options}".words().map(word => Text(word))
   scenarios.run(main, settings: settings, scenario)
 }
 
-fn with_server(scenario: fn()) { with_worn_server("0", scenario) }
+fn with_small_press(scenario: fn()) { with_options("--keys 4 --wear 0", scenario) }
 
 // Sends a request on the named connection, which stays open, and returns the reply.
 fn send(connection: Str, request: Str) -> Text {
   write_bytes(connection, "{request}\n", 10s).bytes().utf8_lossy().trim_end()
 }
+
+// Sends each request in turn, and expects a plain OK to each.
+fn send_all(connection: Str, requests: [Str]) {
+  for request in requests { expect send(connection, request) == "OK" }
+}
+
+const no_conflicts = "OK clashes=0 misses=0 basis=layout"
+const no_conflicts_by_sample = "OK clashes=0 misses=0 basis=sample"
 
 // Returns the number after the last `name=` in a reply.
 fn number_in(reply: Str, name: Str) -> Int {
@@ -28,18 +36,16 @@ fn number_in(reply: Str, name: Str) -> Int {
 
 // Puts a job on the press, with a photograph above some text.
 fn preset_june(connection: Str, copies: Int) {
-  for request in [
+  send_all(connection, [
     "JOB june {copies} 2",
     "PAGE photo 1 1 1.40 0.05 90 80 30 10",
     "PAGE text 2 1 1.40 0.08 10 10 10 10",
     "PRESET",
-  ] {
-    expect send(connection, request) == "OK"
-  }
+  ])
 }
 
 test "the keys start shut" {
-  with_server(() => {
+  with_small_press(() => {
     expect send("a", "KEYS") == """
       key 1 opening=0 free
       key 2 opening=0 free
@@ -51,7 +57,7 @@ test "the keys start shut" {
 }
 
 test "one client's lock holds against another's SET" {
-  with_server(() => {
+  with_small_press(() => {
     expect send("a", "SET 1 300\nLOCK 1") == "OK\nOK"
     expect send("b", "SET 2 501") == "ERR locked that would move a locked key"
     expect send("b", "SET 2 500") == "OK"
@@ -68,7 +74,7 @@ test "one client's lock holds against another's SET" {
 }
 
 test "a key or an opening that's out of range is refused" {
-  with_server(() => {
+  with_small_press(() => {
     for request in ["SET 0 1", "SET 1 1001", "SET 1 -1", "LOCK x", "LOCK 99999999999999999999"] {
       expect send("a", request).starts_with("ERR bad_value ")
     }
@@ -80,7 +86,7 @@ test "a key or an opening that's out of range is refused" {
 }
 
 test "PRESET opens each key to suit the pages in its strip" {
-  with_server(() => {
+  with_small_press(() => {
     expect send("a", "STATUS") == "OK idle"
     preset_june("a", 500)
     expect send("b", "STATUS") == "OK open job=june ordered=500 good=0 wasted=0"
@@ -95,7 +101,7 @@ test "PRESET opens each key to suit the pages in its strip" {
 }
 
 test "a job waits in its draft until the one on the press is canceled" {
-  with_server(() => {
+  with_small_press(() => {
     preset_june("a", 500)
     expect send("b", "JOB july 9 1\nPAGE cover 1 1 1.2 0.1 50") == "OK\nOK"
     expect send("b", "PRESET").starts_with("ERR busy ")
@@ -106,7 +112,7 @@ test "a job waits in its draft until the one on the press is canceled" {
 }
 
 test "a job isn't put on the press if one of its pages was refused" {
-  with_server(() => {
+  with_small_press(() => {
     for (request, refusal) in [
       ("PAGE b 1 2 1.40 0.05", "arguments"),
       ("PAGE b 1 2 1.40 0.05 101", "bad_value"),
@@ -133,7 +139,7 @@ test "a job isn't put on the press if one of its pages was refused" {
 }
 
 test "when two clients preset at once, only one gets the press" {
-  with_server(() => {
+  with_small_press(() => {
     for name in ["a", "b"] { _ = send(name, "JOB {name} 5 1\nPAGE p 1 1 1.40 0.05 50") }
 
     replies = simulate(only: [], () => tasks.map(["a", "b"], name => send(name, "PRESET")))
@@ -144,7 +150,7 @@ test "when two clients preset at once, only one gets the press" {
 }
 
 test "sheets are wasted until the ink arrives, and then the order is filled" {
-  with_server(() => {
+  with_small_press(() => {
     preset_june("a", 500)
     expect send("a", "STRIPS june").contains(" density=- unprinted ")
     expect send("a", "RUN june 20") == "OK paused printed=20 job=june ordered=500 good=0 wasted=20"
@@ -169,7 +175,7 @@ test "sheets are wasted until the ink arrives, and then the order is filled" {
 }
 
 test "clients that run a job at once print no more than its order between them" {
-  with_server(() => {
+  with_small_press(() => {
     preset_june("a", 3000)
     replies = simulate(only: [], () => tasks.map_index(3, i => send("client-{i}", "RUN june 2000")))
     expect replies.sum(reply => number_in(reply, "printed")) == 3041
@@ -178,7 +184,7 @@ test "clients that run a job at once print no more than its order between them" 
 }
 
 test "a RUN doesn't carry on into a new job of the same name" {
-  with_server(() => {
+  with_small_press(() => {
     preset_june("a", 100_000)
     replacement = "CANCEL june\nJOB june 100000 1\nPAGE cover 1 1 1.40 0.05 50\nPRESET"
     (ran, replaced) = simulate(only: [], () => {
@@ -197,7 +203,7 @@ test "a RUN doesn't carry on into a new job of the same name" {
 }
 
 test "worn keys are corrected from a late sample" {
-  with_worn_server("25", () => {
+  with_options("--keys 4 --wear 25", () => {
     preset_june("a", 500)
     expect send("a", "RUN june 9999") == """
       corrected sheet=181 sample=151 keys=4
@@ -207,7 +213,7 @@ test "worn keys are corrected from a late sample" {
 }
 
 test "a key that's set by hand makes the press wait for a new sample" {
-  with_server(() => {
+  with_small_press(() => {
     preset_june("a", 5000)
     expect send("a", "RUN june 200").starts_with("OK paused ")
     expect send("b", "SET 1 400") == "OK"
@@ -220,7 +226,7 @@ test "a key that's set by hand makes the press wait for a new sample" {
 }
 
 test "a job that can't be printed stalls, long before its RUN is over" {
-  with_server(() => {
+  with_small_press(() => {
     expect send("a", "LOCK 2") == "OK"
     preset_june("a", 500)
     expect send("a", "RUN june 9999")
@@ -230,20 +236,20 @@ test "a job that can't be printed stalls, long before its RUN is over" {
 
 // Sheet 151 reads 1.27, but the ink is still creeping up, and from sheet 178 it reads 1.28.
 test "a job isn't stalled by a sample that was a hair from settled" {
-  with_server(() => {
+  with_small_press(() => {
     for key in 1..=4 { expect send("a", "SET {key} 114\nLOCK {key}") == "OK\nOK" }
 
     expect send("a", "JOB june 500 1\nPAGE text 1 1 1.33 0.05 1 1 1 1\nPRESET") == "OK\nOK\nOK"
     expect send("a", "RUN june 190")
       == "OK paused printed=190 job=june ordered=500 good=13 wasted=177"
-    expect send("a", "CONFLICTS june") == "OK clashes=0 misses=0 basis=layout"
+    expect send("a", "CONFLICTS june") == no_conflicts
     expect send("a", "RUN june 9999").starts_with("OK filled ")
-    expect send("a", "CONFLICTS june") == "OK clashes=0 misses=0 basis=sample"
+    expect send("a", "CONFLICTS june") == no_conflicts_by_sample
   })
 }
 
 test "a job that really is a hair out stalls at a second look, and is then reported" {
-  with_server(() => {
+  with_small_press(() => {
     for key in 1..=4 { expect send("a", "SET {key} 114\nLOCK {key}") == "OK\nOK" }
 
     expect send("a", "JOB june 500 1\nPAGE text 1 1 1.21 0.05 1 1 1 1\nPRESET") == "OK\nOK\nOK"
@@ -254,7 +260,7 @@ test "a job that really is a hair out stalls at a second look, and is then repor
 }
 
 test "a RUN ends when the press gives up, and the next one tries again" {
-  with_server(() => {
+  with_small_press(() => {
     preset_june("a", 500)
     for round in 1..20 {
       expect send("b", "SET 1 {round}\nRUN june 100").starts_with("OK\nOK paused ")
@@ -267,7 +273,7 @@ test "a RUN ends when the press gives up, and the next one tries again" {
 }
 
 test "clients that run a hopeless job at once are each stopped" {
-  with_server(() => {
+  with_small_press(() => {
     expect send("a", "LOCK 2") == "OK"
     preset_june("a", 500)
     replies = simulate(only: [], () => tasks.map_index(3, i => send("client-{i}", "RUN june 9999")))
@@ -281,7 +287,7 @@ fn sheets_in(status: Str) -> Int { number_in(status, "good") + number_in(status,
 
 test "a change during another client's RUN isn't corrected from an older sample" {
   (change, wait) = each(("SET 1 400", 150), ("TARGET june photo 1.50 0.04", 0))
-  with_server(() => {
+  with_small_press(() => {
     preset_june("a", 100_000)
     (ran, changed) = simulate(only: [], () => {
       tasks.all(() => send("a", "RUN june 5000"), () => send("b", "STATUS\n{change}\nSTATUS"))
@@ -296,7 +302,7 @@ test "a change during another client's RUN isn't corrected from an older sample"
 }
 
 test "enriching a photograph darkens the text below it" {
-  with_server(() => {
+  with_small_press(() => {
     preset_june("a", 5000)
     expect send("a", "RUN june 200")
       == "OK paused printed=200 job=june ordered=5000 good=159 wasted=41"
@@ -314,9 +320,9 @@ test "enriching a photograph darkens the text below it" {
 }
 
 test "a photograph that's enriched too far clashes with the text below it" {
-  with_server(() => {
+  with_small_press(() => {
     preset_june("a", 500)
-    expect send("a", "CONFLICTS june") == "OK clashes=0 misses=0 basis=layout"
+    expect send("a", "CONFLICTS june") == no_conflicts
     _ = send("a", "TARGET june photo 1.60 0.05")
     expect send("a", "CONFLICTS june")
       == "clash photo text strips=1,2,3,4\nOK clashes=1 misses=0 basis=layout"
@@ -328,7 +334,7 @@ test "a photograph that's enriched too far clashes with the text below it" {
 }
 
 test "a solid beside light text is reported before any paper is wasted, and again by its sample" {
-  with_server(() => {
+  with_small_press(() => {
     _ = send("a", "JOB june 500 1\nPAGE solid 1 1 1.60 0.05 100 100\nPAGE text 1 3 1.20 0.05 5 5")
     expect send("a", "PRESET") == "OK"
     expect send("a", "CONFLICTS june") == """
@@ -346,8 +352,8 @@ test "a solid beside light text is reported before any paper is wasted, and agai
 
 // Openings of 34, 67, 1 and 16 print this job.
 test "a pale job beside a lock isn't reported as a miss, if some setting prints it" {
-  with_server(() => {
-    for request in [
+  with_small_press(() => {
+    send_all("a", [
       "SET 4 16",
       "LOCK 4",
       "JOB june 500 1",
@@ -356,11 +362,9 @@ test "a pale job beside a lock isn't reported as a miss, if some setting prints 
       "PAGE c 1 3 0.16 0.00 23",
       "PAGE d 1 4 0.18 0.00 9",
       "PRESET",
-    ] {
-      expect send("a", request) == "OK"
-    }
+    ])
 
-    expect send("a", "CONFLICTS june") == "OK clashes=0 misses=0 basis=layout"
+    expect send("a", "CONFLICTS june") == no_conflicts
     expect send("a", "RUN june 9999").starts_with("OK filled ")
   })
 }
@@ -368,18 +372,15 @@ test "a pale job beside a lock isn't reported as a miss, if some setting prints 
 // Starts a press with eight keys, and presets a gown above text, beside an advertisement above
 // shoes. `coverage` is for the gown, the advertisement, the text and the shoes, in that order.
 fn with_gown(wear: Str, gown: Str, text: Str, coverage: [Str], scenario: fn()) {
-  settings = ["--listen", "127.0.0.1:8090", "--keys", "8", "--wear", wear]
-  scenarios.run(main, settings: settings, () => {
-    for request in [
+  with_options("--keys 8 --wear {wear}", () => {
+    send_all("a", [
       "JOB j 20000 2",
       "PAGE gown 1 1 {gown} {coverage[0]}",
       "PAGE ad 1 5 1.40 0.05 {coverage[1]}",
       "PAGE text 2 1 {text} {coverage[2]}",
       "PAGE shoes 2 5 1.40 0.05 {coverage[3]}",
       "PRESET",
-    ] {
-      expect send("a", request) == "OK"
-    }
+    ])
 
     scenario()
   })
@@ -447,7 +448,7 @@ test "pages whose limits just fail to meet clash, and the page beside them isn't
 }
 
 test "TARGET needs the names of the job and one of its pages" {
-  with_server(() => {
+  with_small_press(() => {
     expect send("a", "TARGET june photo 1.5 0.05").starts_with("ERR no_such_job ")
     preset_june("a", 5)
     expect send("a", "TARGET july photo 1.5 0.05").starts_with("ERR no_such_job ")
@@ -456,7 +457,7 @@ test "TARGET needs the names of the job and one of its pages" {
 }
 
 test "a line that isn't a command closes the connection, but a wrong argument doesn't" {
-  with_server(() => {
+  with_small_press(() => {
     expect send("a", "KEYS 1").starts_with("ERR arguments ")
 
     reply = write_bytes("a", "HELLO\nKEYS\n", 1s)
@@ -466,13 +467,13 @@ test "a line that isn't a command closes the connection, but a wrong argument do
 }
 
 test "a line that's too long is refused" {
-  with_server(() => {
+  with_small_press(() => {
     expect send("a", "KEYS{" ".repeat(2000)}") == "ERR too_long a line may have 1024 bytes"
   })
 }
 
 test "a shutdown doesn't wait for an idle client" {
-  with_server(() => {
+  with_small_press(() => {
     expect send("a", "KEYS").ends_with("OK keys=4 bend=200")
     since = checkpoint()
     send_sigterm()
@@ -484,12 +485,6 @@ test "a shutdown doesn't wait for an idle client" {
 
 // ## Jobs that leave the blade little room
 
-// Starts a press that has the default options, apart from these.
-fn with_options(options: Str, scenario: fn()) {
-  settings = "--listen 127.0.0.1:8090 {options}".words().map(word => Text(word))
-  scenarios.run(main, settings: settings, scenario)
-}
-
 // Presets 1,000 copies of one row of pages, as the job j.
 fn preset_row(pages: [Str]) {
   expect send("a", "JOB j 1000 1") == "OK"
@@ -500,7 +495,7 @@ fn preset_row(pages: [Str]) {
 
 fn expect_row_filled(pages: [Str]) {
   preset_row(pages)
-  expect send("a", "CONFLICTS j") == "OK clashes=0 misses=0 basis=layout"
+  expect send("a", "CONFLICTS j") == no_conflicts
   expect send("a", "RUN j 5000").contains("OK filled ")
   expect send("a", "CONFLICTS j").starts_with("OK clashes=0 misses=0 ")
 }
@@ -512,7 +507,7 @@ test "a loose photograph beside strict text is filled, with the help of a blank 
 }
 
 test "so is a loose photograph beside strict text at the edge of a narrow press" {
-  with_options("--keys 4 --wear 0", () => {
+  with_small_press(() => {
     expect_row_filled(["text 1 1 1.14 0.02 10", "photo 1 2 2.10 0.10 4"])
   })
 }
@@ -531,7 +526,7 @@ test "a job is filled whatever was printed before it" {
 const solid_and_text: List<Str> = ["solid 1 23 2.00 0.05 100", "text 1 24 1.00 0.05 10"]
 
 // Returns what CONFLICTS says of the job j, with each miss's density shown as D.
-fn conflicts_of_row() -> Text {
+fn conflicts_without_densities() -> Text {
   reply = send("a", "CONFLICTS j")
   words =
     reply.split(' ').map(word => if word.starts_with("density=") { "density=D" } else { word })
@@ -549,21 +544,20 @@ test "pages that can be printed aren't blamed because of others, 19 strips away,
   miss = "miss solid strip=23 density=D light cause=blade against=text"
   with_options("--wear 0", () => {
     preset_row(printable + solid_and_text)
-    expect conflicts_of_row() == "{miss}\nOK clashes=0 misses=1 basis=layout"
+    expect conflicts_without_densities() == "{miss}\nOK clashes=0 misses=1 basis=layout"
     expect send("a", "RUN j 5000").contains("OK stalled ")
-    expect conflicts_of_row() == "{miss}\nOK clashes=0 misses=1 basis=sample"
+    expect conflicts_without_densities() == "{miss}\nOK clashes=0 misses=1 basis=sample"
   })
 }
 
 // ## Several inks
 
 fn with_four_inks(wear: Str, scenario: fn()) {
-  settings = ["--listen", "127.0.0.1:8090", "--keys", "4", "--wear", wear]
-  scenarios.run(main, settings: settings + ["--inks", "cyan,magenta,yellow,black"], scenario)
+  with_options("--keys 4 --wear {wear} --inks cyan,magenta,yellow,black", scenario)
 }
 
 fn preset_four_colors() {
-  for request in [
+  send_all("a", [
     "JOB j 1000 2",
     "PAGE gown 1 1 1.40 0.05 30 35 35 30 ink=cyan",
     "PAGE gown 1 1 1.45 0.05 70 85 90 60 ink=magenta",
@@ -572,9 +566,7 @@ fn preset_four_colors() {
     "PAGE face 2 1 1.00 0.05 40 45 ink=yellow",
     "PAGE text 2 3 1.75 0.08 12 15 ink=black",
     "PRESET",
-  ] {
-    expect send("a", request) == "OK"
-  }
+  ])
 }
 
 // Returns one ink's openings, as in "400L 600 400 200", where L marks a locked key.
@@ -723,7 +715,7 @@ test "a job isn't put on the press if one of a page's inks was refused" {
 
 test "conflicts come ink by ink, with pages in the order of that ink's lines, and are totaled" {
   with_four_inks("0", () => {
-    for request in [
+    send_all("a", [
       "LOCK 4 ink=cyan",
       "LOCK 4 ink=black",
       "JOB j 10 2",
@@ -734,9 +726,7 @@ test "conflicts come ink by ink, with pages in the order of that ink's lines, an
       "PAGE c 1 4 2.50 0.05 50 ink=cyan",
       "PAGE c 1 4 2.50 0.05 50 ink=black",
       "PRESET",
-    ] {
-      expect send("a", request) == "OK"
-    }
+    ])
 
     expect send("a", "CONFLICTS j") == """
       clash a b strips=1 ink=cyan
@@ -759,9 +749,9 @@ test "the basis is the layout if any one ink's sample is too close to call" {
 
     _ = send("a", "JOB j 500 1\nPAGE text 1 1 1.33 0.05 1 1 1 1 ink={ink}\nPRESET")
     expect send("a", "RUN j 190") == "OK paused printed=190 job=j ordered=500 good=13 wasted=177"
-    expect send("a", "CONFLICTS j") == "OK clashes=0 misses=0 basis=layout"
+    expect send("a", "CONFLICTS j") == no_conflicts
     expect send("a", "RUN j 9999").starts_with("OK filled ")
-    expect send("a", "CONFLICTS j") == "OK clashes=0 misses=0 basis=sample"
+    expect send("a", "CONFLICTS j") == no_conflicts_by_sample
   })
 }
 
@@ -798,7 +788,7 @@ fn worn_strips(options: [Text], ink: Str) -> List<Text> {
 
 test "the second ink is worn as with the next seed" {
   (seed, next) = each((7, 8), (Int.max_value(), Int.min_value()))
-  with_server(() => {
+  with_small_press(() => {
     alone = worn_strips(["--seed={next}"], "")
     expect alone.size == 4 and worn_strips(["--seed={seed}", "--inks=a,b"], " ink=b") == alone
   })
@@ -806,20 +796,20 @@ test "the second ink is worn as with the next seed" {
 
 test "a bad list of inks is a bad option" {
   list = each("cyan,cyan", "cyan,,black", "a,b,c,d,e,f,g", "")
-  with_server(() => {
+  with_small_press(() => {
     expect scenarios.run_command("--listen 127.0.0.1:8091 --inks={list}").exit_code == 2
   })
 }
 
 test "a press's only ink is named if it was given a name" {
-  scenarios.run(main, settings: ["--listen", "127.0.0.1:8090", "--inks", "black"], () => {
+  with_options("--inks black", () => {
     expect send("a", "KEYS").starts_with("key 1 opening=0 free ink=black\n")
     expect send("a", "SET 1 5").starts_with("ERR arguments ")
   })
 }
 
 test "without --inks, ink= is a word like any other" {
-  with_server(() => {
+  with_small_press(() => {
     expect send("a", "SET 1 5 ink=black").starts_with("ERR arguments ")
     expect send("a", "PAGE a 1 1 1.40 0.05 50 ink=black").starts_with("ERR bad_value ")
   })
@@ -827,14 +817,12 @@ test "without --inks, ink= is a word like any other" {
 
 // ## Locks that spoil a job
 
-const no_conflicts = "OK clashes=0 misses=0 basis=layout"
-
 test "a lock beside a photograph is named, along with the ink's other locks" {
   with_options("", () => {
     expect send("a", "LOCK 24\nLOCK 5") == "OK\nOK"
     preset_row(["photo 1 1 1.40 0.05 70 80 80 70"])
     before = send("a", "KEYS")
-    expect conflicts_of_row() == """
+    expect conflicts_without_densities() == """
       miss photo strip=3 density=D light cause=blade
       miss photo strip=4 density=D light cause=blade
       locks keys=5,24
@@ -852,9 +840,9 @@ test "a lock is named when the miss is in another page, before a stall and after
     expect send("a", "SET 3 346\nLOCK 3") == "OK\nOK"
     preset_row(["left 1 1 1.40 0.30 56 48", "photo 1 3 1.40 0.05 35", "right 1 4 1.40 0.30 36 35"])
     lines = "miss left strip=2 density=D light cause=bleed against=photo\nlocks keys=3"
-    expect conflicts_of_row() == "{lines}\nOK clashes=0 misses=1 basis=layout"
+    expect conflicts_without_densities() == "{lines}\nOK clashes=0 misses=1 basis=layout"
     expect send("a", "RUN j 5000").contains("OK stalled ")
-    expect conflicts_of_row() == "{lines}\nOK clashes=0 misses=1 basis=sample"
+    expect conflicts_without_densities() == "{lines}\nOK clashes=0 misses=1 basis=sample"
     expect send("a", "UNLOCK 3\nRUN j 5000").contains("OK filled ")
   })
 }
@@ -863,7 +851,7 @@ test "no lock is named if unlocking wouldn't help" {
   with_options("--wear 0", () => {
     expect send("a", "LOCK 1") == "OK"
     preset_row(solid_and_text)
-    expect conflicts_of_row() == """
+    expect conflicts_without_densities() == """
       miss solid strip=23 density=D light cause=blade against=text
       OK clashes=0 misses=1 basis=layout
       """
@@ -888,7 +876,7 @@ test "a worn press that gives up by itself names the page that was out" {
 // Keeps the press from ever taking a sample, with one ink too light and the other too dark.
 fn with_press_that_gave_up(scenario: fn()) {
   with_options("--keys 2 --wear 0 --inks cyan,black", () => {
-    for request in [
+    send_all("a", [
       "JOB j 1000 2",
       "PAGE top 1 1 1.40 0.05 50 50 ink=cyan",
       "PAGE low 2 1 1.40 0.40 50 50 ink=cyan",
@@ -897,9 +885,7 @@ fn with_press_that_gave_up(scenario: fn()) {
       "SET 1 250 ink=cyan",
       "SET 1 300 ink=black",
       "SET 2 300 ink=black",
-    ] {
-      expect send("a", request) == "OK"
-    }
+    ])
 
     for round in 1..20 {
       expect send("a", "SET 2 {250 + round % 2} ink=cyan\nRUN j 100").starts_with("OK\nOK paused ")
@@ -947,7 +933,7 @@ test "that lasts until the next sheet, target or job" {
 // Cyan has a clash, and a miss that's due to its lock. Black's lock does no harm.
 test "each ink lists its clashes, its misses, its locks and then its spoiled pages" {
   with_options("--keys 4 --wear 0 --inks cyan,black", () => {
-    for request in [
+    send_all("a", [
       "LOCK 4 ink=cyan",
       "LOCK 4 ink=black",
       "JOB j 10 2",
@@ -956,13 +942,11 @@ test "each ink lists its clashes, its misses, its locks and then its spoiled pag
       "PAGE a 1 1 1.50 0.05 50 ink=cyan",
       "PAGE a 1 1 1.50 0.05 50 ink=black",
       "PRESET",
-    ] {
-      expect send("a", request) == "OK"
-    }
+    ])
 
     for round in 1..=20 { _ = send("a", "SET 1 {round} ink=black\nRUN j 100") }
 
-    expect conflicts_of_row() == """
+    expect conflicts_without_densities() == """
       clash b a strips=1 ink=cyan
       miss c strip=4 density=D light cause=locked ink=cyan
       locks keys=4 ink=cyan
@@ -1056,7 +1040,7 @@ fn fill_flat_job() -> Text {
 }
 
 test "without --inks, keys are serviced one at a time, and stay so for later jobs" {
-  with_worn_server("25", () => {
+  with_options("--keys 4 --wear 25", () => {
     expect send("a", "SERVICE 1 ink=black").starts_with("ERR arguments ")
     expect send("a", "SERVICE 1") == "OK"
     expect fill_flat_job() == "314:1.40 314:1.41 315:1.42 314:1.36"
@@ -1066,7 +1050,7 @@ test "without --inks, keys are serviced one at a time, and stay so for later job
 }
 
 test "a SERVICE that's refused repairs nothing" {
-  with_worn_server("25", () => {
+  with_options("--keys 4 --wear 25", () => {
     expect send("a", "SERVICE 1 ink=black").starts_with("ERR arguments ")
     expect send("a", "SERVICE 5").starts_with("ERR no_such_key ")
     expect fill_flat_job() == "314:1.48 314:1.43 315:1.42 314:1.36"
@@ -1090,9 +1074,9 @@ test "CONFLICTS doesn't go by a sample from before a repair" {
   with_four_inks("10", () => {
     preset_four_colors()
     _ = send("a", "RUN j 500")
-    expect send("a", "CONFLICTS j") == "OK clashes=0 misses=0 basis=sample"
+    expect send("a", "CONFLICTS j") == no_conflicts_by_sample
     expect send("a", "SERVICE 2 ink=magenta") == "OK"
-    expect send("a", "CONFLICTS j") == "OK clashes=0 misses=0 basis=layout"
+    expect send("a", "CONFLICTS j") == no_conflicts
   })
 }
 
@@ -1326,8 +1310,7 @@ test "on any job, the replies agree with what a client can work out" (
   seed: u32,
   commands: Commands,
 ) {
-  settings = ["--listen", "127.0.0.1:8090", "--keys", "{client_keys}", "--bend", "120"]
-  scenarios.run(main, settings: settings, () => {
+  with_options("--keys {client_keys} --bend 120", () => {
     layout = careless_job(client_keys, 120, Int(seed)).1
     var client = Client { pages: layout.pages, keys: List.filled(client_keys, (0, false)) }
     expect send("a", "JOB j {client_copies} {layout.row_count}") == "OK"
