@@ -16,6 +16,23 @@ pub fn with_four_inks(wear: Str, scenario: fn()) {
   with_options("--keys 4 --wear {wear} --inks cyan,magenta,yellow,black", scenario)
 }
 
+test "an option that's out of range is named, and the server doesn't start" {
+  (option, value) = each(
+    ("--keys", 0),
+    ("--keys", 65),
+    ("--bend", 0),
+    ("--bend", 1001),
+    ("--wear", 26),
+    ("--delay", 0),
+    ("--delay", 101),
+  )
+  scenarios.run(main, autostart: false, () => {
+    ended = scenarios.run_command("--listen 127.0.0.1:8090 {option} {value}")
+    expect ended.exit_code == 2 and ended.stdout == ""
+    expect ended.stderr.lines()[0].contains(option)
+  })
+}
+
 test "a bad list of inks is a bad option" {
   list = each("cyan,cyan", "cyan,,black", "a,b,c,d,e,f,g", "")
   with_small_press(() => {

@@ -142,3 +142,23 @@ test "no lock is named if unlocking wouldn't help" {
       """
   })
 }
+
+test "no lock is named until unlocking would clear all of the misses" {
+  photo_misses = """
+    miss photo strip=3 density=1.30 light cause=blade
+    miss photo strip=4 density=0.97 light cause=blade
+    """
+  with_options("--wear 0", () => {
+    expect send("a", "LOCK 5") == "OK"
+    preset_row(["photo 1 1 1.40 0.05 70 80 80 70"] + solid_and_text)
+    expect send("a", "CONFLICTS j") == """
+      {photo_misses}
+      miss solid strip=23 density=1.37 light cause=blade against=text
+      OK clashes=0 misses=3 basis=layout
+      """
+
+    expect send("a", "TARGET j solid 1.00 0.40") == "OK affected=0"
+    expect send("a", "CONFLICTS j")
+      == "{photo_misses}\nlocks keys=5\nOK clashes=0 misses=2 basis=layout"
+  })
+}

@@ -1,6 +1,6 @@
 // What closes a connection, and what a shutdown does.
 import server/scenarios { checkpoint, send_sigterm, write_bytes }
-import ../main { with_small_press }
+import ../main { with_options, with_small_press }
 import ./helpers { send }
 
 with scenarios
@@ -12,6 +12,26 @@ test "a line that isn't a command closes the connection, but a wrong argument do
     reply = write_bytes("a", "HELLO\nKEYS\n", 1s)
     expect reply.bytes() == "ERR unknown there's no such command\n"
     expect reply.is_closed()
+  })
+}
+
+test "an empty line and a command in lower case are unknown, and close the connection" {
+  line = each("", "status")
+  with_options("", () => {
+    reply = write_bytes("a", "{line}\n", 1s)
+    expect reply.bytes() == "ERR unknown there's no such command\n" and reply.is_closed()
+  })
+}
+
+test "a line may have 1,024 bytes before its LF or CR LF, and one more closes the connection" {
+  ending = each("\n", "\r\n")
+  with_options("", () => {
+    for line in ["STATUS", "STATUS".pad_end(1024)] {
+      expect write_bytes("a", "{line}{ending}", 1s).bytes() == "OK idle\n"
+    }
+
+    reply = write_bytes("a", "{"STATUS".pad_end(1025)}{ending}", 1s)
+    expect reply.bytes() == "ERR too_long a line may have 1024 bytes\n" and reply.is_closed()
   })
 }
 

@@ -1,8 +1,8 @@
 // Drafting a job, and putting it on the press.
 import tasks
 import server/scenarios
-import ../main { with_four_inks, with_small_press }
-import ./helpers { preset_june, send }
+import ../main { with_four_inks, with_options, with_small_press }
+import ./helpers { preset_june, send, send_all }
 
 with scenarios
 
@@ -59,17 +59,6 @@ test "a job isn't put on the press if one of its pages was refused" {
   })
 }
 
-test "when two clients preset at once, only one gets the press" {
-  with_small_press(() => {
-    for name in ["a", "b"] { _ = send(name, "JOB {name} 5 1\nPAGE p 1 1 1.40 0.05 50") }
-
-    replies = simulate(only: [], () => tasks.map(["a", "b"], name => send(name, "PRESET")))
-    winner = if replies[0] == "OK" { "a" } else { "b" }
-    expect replies.count(reply => reply.starts_with("ERR busy ")) == 1
-    expect send("c", "STATUS").starts_with("OK open job={winner} ")
-  })
-}
-
 test "a job isn't put on the press if one of a page's inks was refused" {
   with_four_inks("10", () => {
     for (request, refusal) in [
@@ -84,5 +73,27 @@ test "a job isn't put on the press if one of a page's inks was refused" {
       expect send("a", request).starts_with("ERR {refusal} ")
       expect send("a", "PRESET").starts_with("ERR no_draft ")
     }
+  })
+}
+
+test "a draft is gone once any request is refused, or once it's preset" {
+  with_options("--keys 4", () => {
+    for name in ["a", "b"] { send_all(name, ["JOB j 5 1", "PAGE p 1 1 1.40 0.05 50"]) }
+
+    expect send("a", "SET 5 1").starts_with("ERR no_such_key ")
+    expect send("a", "PRESET").starts_with("ERR no_draft ")
+    expect send("b", "PRESET") == "OK"
+    expect send("b", "PRESET").starts_with("ERR no_draft ")
+  })
+}
+
+test "when two clients preset at once, only one gets the press" {
+  with_small_press(() => {
+    for name in ["a", "b"] { _ = send(name, "JOB {name} 5 1\nPAGE p 1 1 1.40 0.05 50") }
+
+    replies = simulate(only: [], () => tasks.map(["a", "b"], name => send(name, "PRESET")))
+    winner = if replies[0] == "OK" { "a" } else { "b" }
+    expect replies.count(reply => reply.starts_with("ERR busy ")) == 1
+    expect send("c", "STATUS").starts_with("OK open job={winner} ")
   })
 }

@@ -119,6 +119,20 @@ test "a loose photograph beside strict text is filled, with the help of a blank 
   })
 }
 
+test "a loose photograph is brought just inside its limit, by keys three strips away" {
+  with_options("--keys 8 --wear 0", () => {
+    preset_row(["photo 1 4 2.16 0.30 39", "text 1 5 1.21 0.05 10"])
+    keys = send("a", "KEYS")
+    expect keys.lines()[..8].map(line => number_in(line, "opening"))
+      == [880, 680, 488, 288, 88, 7, 207, 189]
+    expect send("a", "RUN j 5000")
+      == "OK filled printed=1075 job=j ordered=1000 good=1000 wasted=75"
+
+    strips = send("a", "STRIPS j").lines()
+    expect strips[3].contains(" density=1.87 ok ") and strips[4].contains(" density=1.26 ok ")
+  })
+}
+
 test "so is a loose photograph beside strict text at the edge of a narrow press" {
   with_small_press(() => {
     expect_row_filled(["text 1 1 1.14 0.02 10", "photo 1 2 2.10 0.10 4"])

@@ -69,6 +69,17 @@ test "worn keys are corrected from a late sample" {
   })
 }
 
+test "the longer a sample takes to measure, the later its correction and the more is wasted" {
+  (delay, sheet, printed, wasted) = each((1, 152, 663, 163), (100, 251, 762, 262))
+  with_options("--keys 4 --wear 25 --delay {delay}", () => {
+    preset_june("a", 500)
+    expect send("a", "RUN june 9999") == """
+      corrected sheet={sheet} sample=151 keys=4
+      OK filled printed={printed} job=june ordered=500 good=500 wasted={wasted}
+      """
+  })
+}
+
 test "a key that's set by hand makes the press wait for a new sample" {
   with_small_press(() => {
     preset_june("a", 5000)

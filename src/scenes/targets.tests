@@ -1,7 +1,7 @@
 // Changing a page's color.
 import server/scenarios
-import ../main { with_four_inks, with_small_press }
-import ./helpers { preset_four_colors, preset_june, send }
+import ../main { with_four_inks, with_options, with_small_press }
+import ./helpers { preset_four_colors, preset_june, send, send_all }
 
 with scenarios
 
@@ -46,5 +46,16 @@ test "TARGET needs the names of the job and one of its pages" {
     preset_june("a", 5)
     expect send("a", "TARGET july photo 1.5 0.05").starts_with("ERR no_such_job ")
     expect send("a", "TARGET june cover 1.5 0.05").starts_with("ERR no_such_page ")
+  })
+}
+
+test "a page has an ink that it was given with no coverage, and its filled job can be canceled" {
+  with_options("--keys 2 --wear 0 --inks cyan,black", () => {
+    send_all("a", ["JOB j 5 1", "PAGE p 1 1 1.40 0.05 0 0 ink=cyan", "PRESET"])
+    expect send("a", "TARGET j p 2.00 0.00 ink=cyan") == "OK affected=0"
+    expect send("a", "TARGET j p 2.00 0.00 ink=black").starts_with("ERR no_such_ink ")
+    expect send("a", "RUN j 9") == "OK filled printed=5 job=j ordered=5 good=5 wasted=0"
+    expect send("a", "CANCEL j") == "OK canceled job=j ordered=5 good=5 wasted=0"
+    expect send("a", "STATUS") == "OK idle"
   })
 }
