@@ -3,7 +3,7 @@
 // A reading is rounded, so it leaves as much doubt as a strip with one density has room. Taken at
 // its word, it would have a strip that's a hair too dark corrected to a hair too light, and back.
 import ./blade { Blade }
-import ./ink { Density }
+import ./density { Density, density_of, film_for, to_float }
 import ./layout { Layout, Window }
 import ./rollers
 
@@ -20,7 +20,7 @@ pub fn film(blade: Blade, layout: Layout, readings: [Density]) -> List<F64> {
   require readings.size == layout.strip_count
 
   unworn = rollers.steady_film(blade.openings(), layout.coverage())
-  gaps = List.filled_by(readings.size, i => ink.density_of(unworn[i]) - ink.to_float(readings[i]))
+  gaps = List.filled_by(readings.size, i => density_of(unworn[i]) - to_float(readings[i]))
 
   // If no strip shows any wear, the model of the rollers says what the rounding hides.
   is_unworn = gaps.all(gap => gap.abs() <= max_rounding + max_unsettled)
@@ -34,7 +34,7 @@ pub fn film(blade: Blade, layout: Layout, readings: [Density]) -> List<F64> {
       0.0
     }
 
-    ink.film_for(ink.to_float(readings[i]) + hidden)
+    film_for(to_float(readings[i]) + hidden)
   })
 }
 

@@ -1,7 +1,8 @@
+import ./density { readings }
+import ./fixtures { exacting_job, layout_of, page_at }
 import ./page { Page }
 import ./planner
 import ./rollers { Rollers, settle_sheets, Wear }
-import ./samples { exacting_job, layout_of, page_at }
 
 test "the estimate gives the sample's readings, and is the true film if the keys are unworn" (
   seed: u32,
@@ -12,9 +13,9 @@ test "the estimate gives the sample's readings, and is the true film if the keys
   _ = planner.preset(edit blade, layout)
   for _ in 0..=settle_sheets { press.turn(blade.openings(), layout.coverage()) }
 
-  readings = ink.readings(press.film)
-  estimated = film(blade, layout, readings)
-  expect ink.readings(estimated) == readings
+  measured = readings(press.film)
+  estimated = film(blade, layout, measured)
+  expect readings(estimated) == measured
   for strip, true_film in press.film {
     expect wear > 0 or (estimated[strip] - true_film).abs() < 0.001
   }
@@ -24,5 +25,5 @@ test "on a worn press, a reading that's next to a strip's one density is taken t
   layout = layout_of(1, 1, [Page { ..page_at("a", 0, 0, 1.45, [50]), tolerance: 0.00 }])
   (hundredths, density) = each((143, 1.43), (144, 1.4425), (145, 1.45), (146, 1.4575), (147, 1.47))
   estimated = film(Blade(1, 200), layout, [Density.units(hundredths)])
-  expect (ink.density_of(estimated[0]) - density).abs() < 1e-9
+  expect (density_of(estimated[0]) - density).abs() < 1e-9
 }

@@ -1,5 +1,5 @@
 // An order for copies of one sheet, and the count of what has been printed for it.
-import ./ink { Density }
+import ./density { Density }
 import ./layout { is_retargeted, is_within_tolerance, Layout }
 import ./page { Name, Page, Target, Tolerance }
 import ./refusal { Refusal }

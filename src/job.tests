@@ -1,4 +1,4 @@
-import ./samples { layout_of, page_at }
+import ./fixtures { layout_of, page_at }
 
 test "an order is filled by good sheets alone" {
   var job = Job("june", 2, [layout_of(1, 1, [page_at("cover", 0, 0, 1.40, [50])])])

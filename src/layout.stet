@@ -1,6 +1,6 @@
 // The pages of one sheet that use one ink, and what they ask of each strip.
 import ./blade { KeyCount }
-import ./ink { Density }
+import ./density { Density }
 import ./page { Name, Page, Target, Tolerance }
 import ./refusal { Refusal }
 

@@ -1,4 +1,4 @@
-import ./samples { layout_of, page_at }
+import ./fixtures { layout_of, page_at }
 
 fn photo_over_text() -> Layout {
   layout_of(4, 2, [

@@ -1,7 +1,7 @@
 // Finds the pages that would still be out of tolerance with the keys at their best, and says why.
 // Unlike a clash, a miss depends on the press and not just on the layout.
 import ./blade { Blade, fully_open }
-import ./ink { Density }
+import ./density { Density }
 import ./layout { is_within_tolerance, Layout }
 import ./page { Page }
 import ./rollers { bleed_reach }

@@ -1,14 +1,15 @@
 import ./blade { Bend, Opening }
+import ./density { density_of, film_for, reading, readings, to_float }
+import ./fixtures { careless_job, layout_of, page_at, settled_film }
 import ./job { Job }
 import ./page { Target }
 import ./planner
 import ./press { Press }
 import ./rollers { Rollers, Wear }
-import ./samples { careless_job, layout_of, page_at, settled_film }
 
 fn misses_after_preset(take blade: Blade, pages: [Page]) -> List<Miss> {
   layout = layout_of(blade.key_count(), 2, pages)
-  densities = ink.readings(planner.preset(edit blade, layout))
+  densities = readings(planner.preset(edit blade, layout))
   find(layout, Forecast { blade, densities, basis: :layout })
 }
 
@@ -74,7 +75,7 @@ test "a strip that can't be saved doesn't take the pages beside it along" {
   var blade = Blade(3, 1000)
   blade.set_lock(1, true)
   var pages = List.filled_by(3, strip => page_at("p{strip}", 0, strip, 1.40, [50]))
-  pages[1].tolerance = ink.Density.units(each(0..=40))
+  pages[1].tolerance = Density.units(each(0..=40))
   expect misses_after_preset(blade, pages).map(miss => miss.page) == ["p1"]
 }
 
@@ -101,7 +102,7 @@ fn Trial.new(take layout: Layout, take blade: Blade) -> Trial {
 
 // Returns how much darker than its target the page comes out in that strip.
 fn Trial.error(self, page: Page, strip: Size) -> F64 {
-  ink.density_of(@film[strip]) - ink.to_float(page.target)
+  density_of(@film[strip]) - to_float(page.target)
 }
 
 fn is_out(page: Page, strip: Size, density: Density) -> Bool {
@@ -115,7 +116,7 @@ fn Trial.has_color_for(self, strip: Size, density: Density) -> Bool {
 fn Trial.expect_pages(self, found: [Miss], densities: [Density]) {
   var expected = List<(Text, Size, Bool)>()
   for strip, density in densities {
-    expect (ink.density_of(@film[strip]) - ink.to_float(density)).abs() < 0.01
+    expect (density_of(@film[strip]) - to_float(density)).abs() < 0.01
     is_clash = every units in 0..300 { not @has_color_for(strip, Density.units(units)) }
     for page in @layout.pages {
       if is_clash or not is_out(page, strip, density) { continue }
@@ -137,7 +138,7 @@ fn Trial.expect_cause(self, miss: Miss) {
     :locked => {}
     :limit => if @blade.keys.size == 1 {
       for opening in 0..=1000 {
-        density = ink.reading(rollers.steady_film([opening], @layout.coverage())[0])
+        density = reading(rollers.steady_film([opening], @layout.coverage())[0])
         expect not @has_color_for(0, density)
       }
     } else {
@@ -191,7 +192,7 @@ fn Trial.expect_rivals(self, miss: Miss) {
 
       // A rival is over halfway to its limit, and helping the miss would take it further. The
       // margins are for a reading's rounding, and for a share of the ink that's hard to see.
-      strain = direction * @error(page, strip) - ink.to_float(page.tolerance) / 2.0
+      strain = direction * @error(page, strip) - to_float(page.tolerance) / 2.0
       if share > 0.0003 and strain > -0.005 { could_pull = true }
       if share > 0.003 and strain > 0.01 { must_pull = true }
     }
@@ -254,11 +255,11 @@ fn expect_worn_forecast(key_count: SomeKeys, bend: Bend, wear: Wear, seed: Int, 
   moved_ink = settled_film(Rollers(key_count, 0, 1), moves, layout)
   for strip, film in settled_film(worn, forecast.blade.openings(), layout) {
     // The sample itself may be off by one reading.
-    sampled = ink.to_float(sample.densities[0][strip])
-    unread = ink.film_for(sampled + 0.0099) - ink.film_for(sampled)
+    sampled = to_float(sample.densities[0][strip])
+    unread = film_for(sampled + 0.0099) - film_for(sampled)
     doubt = F64(wear) / 100.0 * moved_ink[strip] + unread
     expect forecast.densities[strip] >= 0
-    expect ink.reading(film - doubt) <= forecast.densities[strip] <= ink.reading(film + doubt)
+    expect reading(film - doubt) <= forecast.densities[strip] <= reading(film + doubt)
   }
 }
 

@@ -1,14 +1,14 @@
 // Watches a press print any layout, using only what the press shows in public. The onlooker keeps
 // its own pages and turns its own rollers, and never calls the planner.
 import ./blade { Bend, Blade, Opening }
-import ./ink { Density, reading, readings }
+import ./density { Density, reading, readings }
+import ./fixtures { careless_job, layout_of, page_at, printable_layout, settled_film }
 import ./job { Job }
 import ./layout { Layout }
 import ./page { Page, Tolerance }
 import ./press { Event, Press }
 import ./rollers { Rollers, Wear }
 import ./sampler { Delay }
-import ./samples { careless_job, layout_of, page_at, printable_layout, settled_film }
 
 const copies = 1500
 

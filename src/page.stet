@@ -1,5 +1,5 @@
 // One page of a sheet, in one ink: where it lies, how much it takes, and what color it asks for.
-import ./ink { Density }
+import ./density { Density }
 
 pub type Name = Text where is_name(it)
 pub type Percent = Int where 0 <= it <= 100

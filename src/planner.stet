@@ -7,7 +7,7 @@
 // But the way down can be too narrow for such moves, and the lowest cost can leave a loose strip
 // out. So each strip that's still out gets a rescue, which solves for a move that brings it in.
 import ./blade { Blade, fully_open, has_same_locks, keeps_locked_keys, Opening }
-import ./ink
+import ./density { film_for, to_float }
 import ./layout { Layout, Window }
 import ./rollers { bleed_reach }
 import ./simplex { Limit }
@@ -64,17 +64,17 @@ data Goal {
 
 // If a strip's pages clash, its window is inside out, and the aim is halfway between them.
 fn Goal.new(window: Window) -> Goal {
-  low = ink.to_float(min(window.lightest, window.darkest)) - rounding
-  high = ink.to_float(max(window.lightest, window.darkest)) + rounding
-  aim = ink.film_for((low + high) / 2.0)
+  low = to_float(min(window.lightest, window.darkest)) - rounding
+  high = to_float(max(window.lightest, window.darkest)) + rounding
+  aim = film_for((low + high) / 2.0)
   margin = min(rescue_margin, (high - low) / 3.0)
   Goal {
     aim,
-    room_below: aim - ink.film_for(low),
-    room_above: ink.film_for(high) - aim,
+    room_below: aim - film_for(low),
+    room_above: film_for(high) - aim,
     weight: min((high - low) / ordinary_width, 1.0),
-    safe_low: ink.film_for(low + margin),
-    safe_high: ink.film_for(high - margin),
+    safe_low: film_for(low + margin),
+    safe_high: film_for(high - margin),
   }
 }
 

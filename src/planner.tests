@@ -1,7 +1,7 @@
 import ./blade { Bend }
-import ./ink { readings }
+import ./density { readings }
+import ./fixtures { exacting_job, layout_of, page_at, pale_job, printable_layout, RoomyBend }
 import ./page { Page }
-import ./samples { exacting_job, layout_of, page_at, pale_job, printable_layout, RoomyBend }
 
 test "heavier coverage gets a wider opening, for the same color" {
   var blade = Blade(4, 200)

@@ -5,8 +5,8 @@ import ./blade {
   Blade, can_reach, has_moved, has_same_locks, keeps_locked_keys, only_drags, Opening,
   sets_one_lock,
 }
+import ./density { Density, reading, readings }
 import ./estimate
-import ./ink { Density, reading, readings }
 import ./job { has_same_order, is_good_sheet, Job, retargets_one_ink }
 import ./layout { is_within_tolerance, Layout }
 import ./misses { Forecast }

@@ -1,12 +1,12 @@
 import random
 import ./blade { Bend, KeyCount }
-import ./conflicts
-import ./page { Page }
-import ./rollers { Wear }
-import ./samples {
+import ./clashes
+import ./fixtures {
   add_careless_edge, careless_job, exacting_job, layout_of, page_at, printable_layout, RoomyBend,
   settled_film, taut_job,
 }
+import ./page { Page }
+import ./rollers { Wear }
 
 // Prints until the order is filled or `limit` sheets are gone, and returns what happened.
 fn Press.run(edit self, limit: Size) -> List<Event> {
@@ -175,7 +175,7 @@ fn locked_job(seed: Int, wear: Wear, delay: Delay) -> (Press, Layout) {
   }
 
   var pages = List.filled_by(4, i => page_at("p{i}", 0, i, 1.40, [1 + rng.below(10)]))
-  settled = ink.readings(settled_film(rollers, blade.openings(), layout_of(4, 1, pages)))
+  settled = readings(settled_film(rollers, blade.openings(), layout_of(4, 1, pages)))
   for i, density in settled {
     tolerance = Density.units(rng.below(6))
     target = if rng.chance(0.5) { density + tolerance } else { density - tolerance }
@@ -298,9 +298,9 @@ test "any job that's left alone is filled or stops, and so is each new try" (
 
     // After a stall, waiting wouldn't have helped, and the client can find out why.
     if ending == :stalled {
-      settled = ink.readings(settled_film(press.rollers[0], press.blades[0].openings(), layout))
+      settled = readings(settled_film(press.rollers[0], press.blades[0].openings(), layout))
       expect not layout.accepts(settled)
-      expect conflicts.clashes(layout) != [] or misses.find(layout, press.forecast("june", 0)) != []
+      expect clashes.find(layout) != [] or misses.find(layout, press.forecast("june", 0)) != []
     }
 
     // The proof would allow a long stretch of waste after every good sheet. This allows only one.
@@ -443,9 +443,7 @@ fn Logbook.watch_one_sheet(edit self, edit press: Press) {
   expect press.blades[0] == plan_correction(before, layout, measured).blade
   var rollers = copy press.rollers[0]
   for _ in 0..300 { rollers.turn(before.openings(), layout.coverage()) }
-  for strip, density in ink.readings(rollers.film) {
-    expect (density - measured[strip]).abs() <= 0.01
-  }
+  for strip, density in readings(rollers.film) { expect (density - measured[strip]).abs() <= 0.01 }
 
   @last_change = @sheets.size
 }

@@ -1,6 +1,6 @@
 // Parses a line into a request. README.md lists the commands.
 import ./blade { Opening }
-import ./ink { Density }
+import ./density { Density }
 import ./inks { Inks }
 import ./job { SheetCount }
 import ./layout { RowCount }

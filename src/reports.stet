@@ -1,6 +1,6 @@
 // Words the replies. Clients count keys and strips from 1, and the code counts them from 0.
 import ./blade { Blade }
-import ./conflicts { clashes }
+import ./clashes
 import ./inks { Inks }
 import ./job { Job }
 import ./layout { Layout }
@@ -68,7 +68,7 @@ pub fn conflict_list(press: Press, inks: Inks, name: Name) -> Text {
   spoiled = press.spoiled()
   for ink, layout in press.job_named(name).layouts {
     line_end = inks.line_end(ink)
-    for clash in clashes(layout) {
+    for clash in clashes.find(layout) {
       (a, b) = (layout.pages[clash.first], layout.pages[clash.second])
       reply.add("clash {a.name} {b.name} strips={number_list(a.strips_shared_with(b))}{line_end}")
       clash_count += 1

@@ -1,4 +1,4 @@
-import ./ink
+import ./density { density_of, reading }
 
 type Percent = Int where 0 <= it <= 100
 data Strip { percent: Percent, before: Opening, after: Opening }
@@ -10,17 +10,17 @@ fn Rollers.run(edit self, openings: [Opening], coverage: [F64], sheets: Size) {
 test "ink takes ten sheets to arrive, and then builds up slowly" {
   var rollers = Rollers(1, 0, 1)
   rollers.run([500], [1.0], 10)
-  expect ink.reading(rollers.film[0]) == 0.00
+  expect reading(rollers.film[0]) == 0.00
   rollers.run([500], [1.0], 1)
-  expect ink.reading(rollers.film[0]) == 0.42
+  expect reading(rollers.film[0]) == 0.42
   rollers.run([500], [1.0], 100)
-  expect ink.reading(rollers.film[0]) == 1.39
+  expect reading(rollers.film[0]) == 1.39
 }
 
 test "one open key inks its neighbors too, less with distance" {
   var rollers = Rollers(5, 0, 1)
   rollers.run([0, 0, 500, 0, 0], [0.3; 5], settle_sheets)
-  densities = rollers.film.map(film => ink.reading(film))
+  densities = rollers.film.map(film => reading(film))
   expect densities[2] > densities[1] > densities[0] > 0.00
   expect densities == densities.reversed()
 }
@@ -79,7 +79,7 @@ test "unworn rollers end at the steady film, and are within a reading of it once
   rollers.run(strips.map(strip => strip.before), coverage, settle_sheets)
   rollers.run(after, coverage, settle_sheets)
   for i, film in steady_film(after, coverage) {
-    expect (ink.reading(film) - ink.reading(rollers.film[i])).abs() <= 0.01
+    expect (reading(film) - reading(rollers.film[i])).abs() <= 0.01
   }
 
   rollers.run(after, coverage, 300)
@@ -89,14 +89,14 @@ test "unworn rollers end at the steady film, and are within a reading of it once
 test "the slowest change, draining a flooded blank strip, is over once it has settled" {
   var rollers = Rollers { ..Rollers(1, 0, 1), feed_factors: [1.25] }
   rollers.run([1000], [0.0], 1000)
-  expect ink.reading(rollers.film[0]) == 2.99
+  expect reading(rollers.film[0]) == 2.99
   rollers.run([0], [0.0], settle_sheets)
-  expect ink.reading(rollers.film[0]) == 0.00
+  expect reading(rollers.film[0]) == 0.00
 }
 
 test "and it has less than a ten-thousandth of a reading to go once it's at rest" {
   var rollers = Rollers { ..Rollers(1, 0, 1), feed_factors: [1.25] }
   rollers.run([1000], [0.0], 1000)
   rollers.run([0], [0.0], rest_sheets)
-  expect ink.density_of(rollers.film[0]) < 0.01 / 10_000.0
+  expect density_of(rollers.film[0]) < 0.01 / 10_000.0
 }

@@ -1,5 +1,5 @@
 // Takes sample sheets to the densitometer, and decides which of them still describe the press.
-import ./ink { Density }
+import ./density { Density }
 import ./rollers { rest_sheets, settle_sheets }
 
 // How many more sheets are printed while a sample is being measured.

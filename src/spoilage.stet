@@ -1,5 +1,5 @@
 // Finds the pages that spoiled a sheet. Unlike a miss, this is what was printed, and has no cause.
-import ./ink { Density }
+import ./density { Density }
 import ./layout { is_within_tolerance, Layout }
 import ./page { Page }
 

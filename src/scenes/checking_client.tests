@@ -1,10 +1,10 @@
 // A client that sends random commands for a random job, and checks every reply.
 import server/scenarios
 import ../blade
-import ../ink { Density }
+import ../density { Density }
+import ../fixtures { careless_job }
 import ../main { with_options }
 import ../page { Page, Target, Tolerance }
-import ../samples { careless_job }
 import ./helpers { number_in, send, sheets_in }
 
 with scenarios

@@ -1,7 +1,7 @@
-// Pages and layouts for the other modules' tests.
+// Makes pages, layouts and jobs for the other modules' tests.
 import random
 import ./blade { Bend, Blade, KeyCount, max_keys, Opening }
-import ./ink { Density }
+import ./density { Density, readings }
 import ./layout { Layout, RowCount }
 import ./page { Name, Page, Percent, Target, Tolerance }
 import ./rollers { Rollers }
@@ -36,7 +36,7 @@ fn settled_densities(take rollers: Rollers, setting: Blade, percents: [Percent])
   (openings, coverage) = (setting.openings(), percents.map(percent => F64(percent) / 100.0))
   for _ in 0..300 { rollers.turn(openings, coverage) }
 
-  ink.readings(rollers.film)
+  readings(rollers.film)
 }
 
 // A sheet that was printed with random coverage, at a random setting of the keys.
@@ -150,7 +150,7 @@ pub fn pale_job(key_count: KeyCount, seed: Int) -> (Blade, Layout) {
 
   var sheet = Layout(key_count, 1)
   coverage = percents.map(percent => F64(percent) / 100.0)
-  for strip, density in ink.readings(rollers.steady_film(setting.openings(), coverage)) {
+  for strip, density in readings(rollers.steady_film(setting.openings(), coverage)) {
     if rng.chance(0.4) {
       blade.set(strip, setting.keys[strip].opening)
       blade.set_lock(strip, true)

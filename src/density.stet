@@ -1,6 +1,6 @@
 // How a film of ink looks on paper. A thicker film is darker, but each extra bit adds less.
 
-// The press has one ink, so its color is an optical density, which is read to two places.
+// Each ink's color is an optical density, which is read to two places.
 pub type Density = Decimal(2)
 
 // An endlessly thick film would have this density. It also sets the unit of a film's thickness.

@@ -1,5 +1,5 @@
-// Finds the pages whose demands can't all be met.
-import ./ink { Density }
+// Finds the pairs of pages that share a strip, but no color. That depends on the layout alone.
+import ./density { Density }
 import ./layout { is_within_tolerance, Layout }
 import ./page { Page }
 
@@ -40,7 +40,7 @@ spec fn lists_clashes(found: [Clash], pages: [Page], second: Size, count: Size) 
   }
 }
 
-pub fn clashes(layout: Layout) -> List<Clash> {
+pub fn find(layout: Layout) -> List<Clash> {
   // Two pages are listed exactly when they share a strip and no color suits both.
   claim every clash in result {
     clash.first < clash.second < layout.pages.size
@@ -65,13 +65,13 @@ pub fn clashes(layout: Layout) -> List<Clash> {
 
 // Nobody is told to change pages that could have been printed as they are.
 pub proof fn a_clash_spoils_every_sheet(layout: Layout, densities: [Density]) {
-  claim if not clashes(layout).is_empty() { not is_within_tolerance(layout.pages, densities) }
+  claim if not find(layout).is_empty() { not is_within_tolerance(layout.pages, densities) }
 }
 
 // Nobody is left untold either. If there's no clash, each strip has a color that suits all its
 // pages.
 pub proof fn without_a_clash_a_strip_has_a_color(layout: Layout, strip: Size) {
-  claim if clashes(layout).is_empty() and layout.window(strip) is some(window) {
+  claim if find(layout).is_empty() and layout.window(strip) is some(window) {
     window.darkest >= 0 and every page in layout.pages {
       if page.has_ink_in(strip) {
         (window.darkest.units - page.target.units).abs() <= page.tolerance.units
