@@ -2,15 +2,10 @@
 // Unlike a clash, a miss depends on the press and not just on the layout.
 import ./blade { Blade, fully_open }
 import ./density { Density }
+import ./forecast { Forecast }
 import ./layout { is_within_tolerance, Layout }
 import ./page { Page }
 import ./rollers { bleed_reach }
-
-// What a forecast goes by. The layout alone can't show wear.
-pub type Basis = layout | sample
-
-// The best setting of the keys that the planner could find, and the color that it should print.
-pub data Forecast { blade: Blade, densities: List<Density>, basis: Basis }
 
 pub type Cause =
   | locked  // The strip's key is locked.

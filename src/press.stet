@@ -5,14 +5,15 @@ import ./blade {
   Blade, can_reach, has_moved, has_same_locks, keeps_locked_keys, only_drags, Opening,
   sets_one_lock,
 }
-import ./density { Density, reading, readings }
-import ./estimate
+import ./density { readings }
+import ./forecast { Forecast, plan_correction }
 import ./job { has_same_order, is_good_sheet, Job, retargets_one_ink }
 import ./layout { is_within_tolerance, Layout }
-import ./misses { Forecast }
+import ./misses
 import ./page { Name, Target, Tolerance }
 import ./planner
 import ./refusal { Refusal }
+import ./remedy { remedy_for }
 import ./rollers { has_same_wear, repairs_one_key, Rollers, settle_sheets }
 import ./sampler { Delay, Sampler, Sheet }
 import ./spoilage { Spoiled }
@@ -519,36 +520,6 @@ fn Press.correct(edit self, sample: Sheet) -> Event? {
   :corrected(sample.number, keys_moved)
 }
 
-// What a sample would call for, if the press had just this one ink.
-type Remedy = leave_alone | move_keys(Blade) | look_again | stall
-
-fn remedy_for(blade: Blade, layout: Layout, measured: [Density], is_at_rest: Bool) -> Remedy {
-  if layout.accepts(measured) { return :leave_alone }
-
-  plan = plan_correction(blade, layout, measured)
-  if is_worth_trying(layout, measured, plan.densities) { return :move_keys(plan.blade) }
-  if is_too_close_to_call(layout, plan, is_at_rest) { :look_again } else { :stall }
-}
-
-fn plan_correction(take blade: Blade, layout: Layout, measured: [Density]) -> Forecast {
-  film = planner.adjust(edit blade, layout, estimate.film(blade, layout, measured))
-
-  // The planner may expect to save more ink, by closing a worn key, than that key was giving.
-  Forecast { blade, densities: film.map(each => reading(max(each, 0.0))), basis: :sample }
-}
-
-// A correction is worth its waste if it should make the sheet good, or would at least bring it
-// nearer by more than the rounding of a reading.
-fn is_worth_trying(layout: Layout, measured: [Density], expected: [Density]) -> Bool {
-  layout.accepts(expected) or layout.shortfall(measured) - layout.shortfall(expected) > 0.01
-}
-
-// Until the ink is at rest, a sample may be one reading off. So it can't show that a plan misses by
-// so little.
-fn is_too_close_to_call(layout: Layout, plan: Forecast, is_at_rest: Bool) -> Bool {
-  not is_at_rest and not layout.accepts(plan.densities) and layout.almost_accepts(plan.densities)
-}
-
 // ## Finding what's wrong
 
 // Lists the pages that were out in each ink, on the sheet that the press has just given up on.
@@ -569,10 +540,9 @@ pub fn Press.spoiled(self) -> List<List<Spoiled>>? {
   List.filled_by(job.layouts.size, ink => spoilage.find(job.layouts[ink], sheet.densities[ink]))
 }
 
-// Says how well the press could print one of a job's inks, without moving a key. It goes by the
-// latest sample if that's still current, and otherwise by the layout alone, which can't show wear.
+// Says how well the press could print one of a job's inks. No key is moved to find out.
 pub fn Press.forecast(self, name: Name, ink: Size) -> Forecast {
-  @forecast_from(@blades[ink], @job_named(name).layouts[ink], ink)
+  forecast.current(@blades[ink], @job_named(name).layouts[ink], @sampler, ink)
 }
 
 // Call this for an ink that has a miss. It returns all that ink's locked keys if there would be no
@@ -581,27 +551,6 @@ pub fn Press.locks_to_blame(self, name: Name, ink: Size) -> List<Size> {
   (locked, layout) = (@blades[ink].locked_keys(), @job_named(name).layouts[ink])
   if locked.is_empty() { return [] }
 
-  unlocked = @forecast_from(@blades[ink].unlocked(), layout, ink)
+  unlocked = forecast.current(@blades[ink].unlocked(), layout, @sampler, ink)
   if misses.find(layout, unlocked).is_empty() { locked } else { [] }
-}
-
-// The blade has to have that ink's openings, but may have other locks.
-fn Press.forecast_from(self, blade: Blade, layout: Layout, ink: Size) -> Forecast {
-  sample = @sampler.measured else return plan_preset(blade, layout)
-  measured = sample.densities[ink]
-  if layout.accepts(measured) {
-    return Forecast { blade, densities: measured, basis: :sample }
-  }
-
-  plan = plan_correction(blade, layout, measured)
-  if not is_too_close_to_call(layout, plan, @sampler.is_at_rest_by(sample)) { return plan }
-
-  // The job gets the benefit of the doubt, if its layout says that it can be printed.
-  second_opinion = plan_preset(blade, layout)
-  if layout.accepts(second_opinion.densities) { second_opinion } else { plan }
-}
-
-fn plan_preset(take blade: Blade, layout: Layout) -> Forecast {
-  film = planner.preset(edit blade, layout)
-  Forecast { blade, densities: readings(film), basis: :layout }
 }

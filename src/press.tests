@@ -1,6 +1,7 @@
 import random
 import ./blade { Bend, KeyCount }
 import ./clashes
+import ./density { Density }
 import ./fixtures {
   add_careless_edge, careless_job, exacting_job, layout_of, page_at, printable_layout, RoomyBend,
   settled_film, taut_job,

@@ -1,10 +1,11 @@
 // Words the replies. Clients count keys and strips from 1, and the code counts them from 0.
 import ./blade { Blade }
 import ./clashes
+import ./forecast { Basis }
 import ./inks { Inks }
 import ./job { Job }
 import ./layout { Layout }
-import ./misses { Basis }
+import ./misses
 import ./page { Name }
 import ./press { Press }
 
