@@ -16,6 +16,7 @@ pub type Cause =
 pub data Miss {
   page: Text,
   strip: Size,
+  density: Density,  // What the forecast expects in that strip.
   is_light: Bool,
   cause: Cause,
   rivals: List<Text>,  // The pages to either side that are pulling the other way.
@@ -78,6 +79,8 @@ spec fn is_true(miss: Miss, layout: Layout, forecast: Forecast) -> Bool {
   (any page in layout.pages {
     page.name == miss.page and is_missed(page, forecast, miss.strip, miss.is_light)
   })
+    and miss.strip < forecast.densities.size
+    and miss.density == forecast.densities[miss.strip]
     and not layout.has_clash_in(miss.strip)
     and is_cause(miss.cause, forecast.blade, miss.strip, miss.is_light)
     and every name in miss.rivals {
@@ -117,7 +120,7 @@ pub fn find(layout: Layout, forecast: Forecast) -> List<Miss> {
     for page in layout.pages {
       if not page.has_ink_in(strip) or page.accepts(density) { continue }
       rivals = pulling.filter(name => name != page.name)
-      found.push(Miss { page: page.name, strip, is_light, cause, rivals })
+      found.push(Miss { page: page.name, strip, density, is_light, cause, rivals })
     }
   }
 

@@ -16,8 +16,16 @@ fn misses_after_preset(take blade: Blade, pages: [Page]) -> List<Miss> {
 test "a page misses if the blade can't bend enough between it and the next" {
   pages = [page_at("solid", 0, 0, 1.40, [100]), page_at("text", 0, 1, 1.40, [5])]
   expect misses_after_preset(Blade(2, 400), pages) == []
-  expect misses_after_preset(Blade(2, 50), pages)
-    == [Miss { page: "solid", strip: 0, is_light: true, cause: :blade, rivals: ["text"] }]
+  expect misses_after_preset(Blade(2, 50), pages) == [
+    Miss {
+      page: "solid",
+      strip: 0,
+      density: 1.17,
+      is_light: true,
+      cause: :blade,
+      rivals: ["text"],
+    },
+  ]
 }
 
 test "a rival is found across a blank gutter" {
@@ -33,8 +41,8 @@ test "a page across a wide gutter isn't a rival, just because it's off the other
   blade.set_lock(23, true)
   pages = [page_at("solid", 0, 1, 1.60, [100]), page_at("text", 0, 23, 1.00, [5])]
   expect misses_after_preset(blade, pages) == [
-    Miss { page: "solid", strip: 1, is_light: true, cause: :blade, rivals: [] },
-    Miss { page: "text", strip: 23, is_light: false, cause: :locked, rivals: [] },
+    Miss { page: "solid", strip: 1, density: 1.47, is_light: true, cause: :blade, rivals: [] },
+    Miss { page: "text", strip: 23, density: 2.30, is_light: false, cause: :locked, rivals: [] },
   ]
 }
 
@@ -45,8 +53,16 @@ test "a rival is found across a wide gutter, if the blade is taut all the way" {
 
 test "a dark page misses if its ink would bleed into a pale one" {
   pages = [page_at("night", 0, 0, 2.00, [50]), page_at("mist", 0, 1, 0.30, [5])]
-  expect misses_after_preset(Blade(2, 1000), pages)
-    == [Miss { page: "night", strip: 0, is_light: true, cause: :bleed, rivals: ["mist"] }]
+  expect misses_after_preset(Blade(2, 1000), pages) == [
+    Miss {
+      page: "night",
+      strip: 0,
+      density: 0.75,
+      is_light: true,
+      cause: :bleed,
+      rivals: ["mist"],
+    },
+  ]
 }
 
 test "a pale page is too dark if a locked key floods it from the side" {
@@ -54,21 +70,21 @@ test "a pale page is too dark if a locked key floods it from the side" {
   blade.set(0, 900)
   blade.set_lock(0, true)
   expect misses_after_preset(blade, [page_at("mist", 0, 1, 0.30, [5])])
-    == [Miss { page: "mist", strip: 1, is_light: false, cause: :bleed, rivals: [] }]
+    == [Miss { page: "mist", strip: 1, density: 2.21, is_light: false, cause: :bleed, rivals: [] }]
 }
 
 test "a page misses if its key is locked, or can open no further" {
   var locked = Blade(1, 200)
   locked.set_lock(0, true)
   expect misses_after_preset(locked, [page_at("a", 0, 0, 1.40, [50])])
-    == [Miss { page: "a", strip: 0, is_light: true, cause: :locked, rivals: [] }]
+    == [Miss { page: "a", strip: 0, density: 0.00, is_light: true, cause: :locked, rivals: [] }]
 
   solids = [
     page_at("a", 0, 0, 2.50, [100]),
     Page { ..page_at("b", 1, 0, 2.50, [100]), tolerance: 0.40 },
   ]
   expect misses_after_preset(Blade(1, 200), solids)
-    == [Miss { page: "a", strip: 0, is_light: true, cause: :limit, rivals: [] }]
+    == [Miss { page: "a", strip: 0, density: 2.14, is_light: true, cause: :limit, rivals: [] }]
 }
 
 test "a strip that can't be saved doesn't take the pages beside it along" {
@@ -114,17 +130,17 @@ fn Trial.has_color_for(self, strip: Size, density: Density) -> Bool {
 }
 
 fn Trial.expect_pages(self, found: [Miss], densities: [Density]) {
-  var expected = List<(Text, Size, Bool)>()
+  var expected = List<(Text, Size, Density, Bool)>()
   for strip, density in densities {
     expect (density_of(@film[strip]) - to_float(density)).abs() < 0.01
     is_clash = every units in 0..300 { not @has_color_for(strip, Density.units(units)) }
     for page in @layout.pages {
       if is_clash or not is_out(page, strip, density) { continue }
-      expected.push((page.name, strip, density < page.target))
+      expected.push((page.name, strip, density, density < page.target))
     }
   }
 
-  expect found.map(miss => (miss.page, miss.strip, miss.is_light)) == expected
+  expect found.map(miss => (miss.page, miss.strip, miss.density, miss.is_light)) == expected
 }
 
 fn Trial.expect_cause(self, miss: Miss) {

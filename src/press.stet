@@ -9,14 +9,12 @@ import ./density { readings }
 import ./forecast { Forecast, plan_correction }
 import ./job { has_same_order, is_good_sheet, Job, retargets_one_ink }
 import ./layout { is_within_tolerance, Layout }
-import ./misses
 import ./page { Name, Target, Tolerance }
 import ./planner
 import ./refusal { Refusal }
 import ./remedy { remedy_for }
 import ./rollers { has_same_wear, repairs_one_key, Rollers, settle_sheets }
 import ./sampler { Delay, Sampler, Sheet }
-import ./spoilage { Spoiled }
 
 // The press gives up after wasting this many sheets without a good sample. With the longest delay,
 // that's time for seven corrections.
@@ -520,37 +518,14 @@ fn Press.correct(edit self, sample: Sheet) -> Event? {
   :corrected(sample.number, keys_moved)
 }
 
-// ## Finding what's wrong
-
-// Lists the pages that were out in each ink, on the sheet that the press has just given up on.
-pub fn Press.spoiled(self) -> List<List<Spoiled>>? {
-  // Whenever the press has given up, it names a page.
-  claim (result is not none) == @has_given_up
-  claim if result is some(inks) { inks.any(pages => not pages.is_empty()) }
-
-  // They're the pages that were out on the last sheet, in every ink.
-  claim if result is some(inks) {
-    @job is some(job) and @last_sheet is some(sheet) and every ink, layout in job.layouts {
-      ink < inks.size and inks[ink] == spoilage.find(layout, sheet.densities[ink])
-    }
-  }
-
-  if not @has_given_up { return none }
-  (some(job), some(sheet)) = (@job, @last_sheet) else panic("it gave up on a sheet of a job")
-  List.filled_by(job.layouts.size, ink => spoilage.find(job.layouts[ink], sheet.densities[ink]))
-}
+// ## Forecasts
 
 // Says how well the press could print one of a job's inks. No key is moved to find out.
 pub fn Press.forecast(self, name: Name, ink: Size) -> Forecast {
   forecast.current(@blades[ink], @job_named(name).layouts[ink], @sampler, ink)
 }
 
-// Call this for an ink that has a miss. It returns all that ink's locked keys if there would be no
-// miss without them, and otherwise none of them.
-pub fn Press.locks_to_blame(self, name: Name, ink: Size) -> List<Size> {
-  (locked, layout) = (@blades[ink].locked_keys(), @job_named(name).layouts[ink])
-  if locked.is_empty() { return [] }
-
-  unlocked = forecast.current(@blades[ink].unlocked(), layout, @sampler, ink)
-  if misses.find(layout, unlocked).is_empty() { locked } else { [] }
+// Says what the forecast would be, if all of that ink's keys were unlocked first.
+pub fn Press.forecast_if_unlocked(self, name: Name, ink: Size) -> Forecast {
+  forecast.current(@blades[ink].unlocked(), @job_named(name).layouts[ink], @sampler, ink)
 }

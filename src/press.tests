@@ -6,6 +6,7 @@ import ./fixtures {
   add_careless_edge, careless_job, exacting_job, layout_of, page_at, printable_layout, RoomyBend,
   settled_film, taut_job,
 }
+import ./misses
 import ./page { Page }
 import ./rollers { Wear }
 

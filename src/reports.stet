@@ -1,11 +1,9 @@
 // Words the replies. Clients count keys and strips from 1, and the code counts them from 0.
 import ./blade { Blade }
-import ./clashes
-import ./forecast { Basis }
+import ./conflicts { Conflicts, Totals }
 import ./inks { Inks }
 import ./job { Job }
 import ./layout { Layout }
-import ./misses
 import ./page { Name }
 import ./press { Press }
 
@@ -65,43 +63,39 @@ pub fn strips(press: Press, inks: Inks, name: Name) -> Text {
 }
 
 pub fn conflict_list(press: Press, inks: Inks, name: Name) -> Text {
-  var reply = "", clash_count = 0, miss_count = 0, basis = Basis.sample
-  spoiled = press.spoiled()
+  var reply = "", totals = Totals {}
   for ink, layout in press.job_named(name).layouts {
-    line_end = inks.line_end(ink)
-    for clash in clashes.find(layout) {
-      (a, b) = (layout.pages[clash.first], layout.pages[clash.second])
-      reply.add("clash {a.name} {b.name} strips={number_list(a.strips_shared_with(b))}{line_end}")
-      clash_count += 1
-    }
-
-    forecast = press.forecast(name, ink)
-    if forecast.basis is :layout { basis = :layout }
-    found = misses.find(layout, forecast)
-    for miss in found {
-      reply.add("miss {miss.page} strip={miss.strip + 1} density={forecast.densities[miss.strip]}")
-      reply.add(" {direction(miss.is_light)} cause={miss.cause.name}")
-      if not miss.rivals.is_empty() { reply.add(" against={miss.rivals.join(",")}") }
-      reply.add(line_end)
-      miss_count += 1
-    }
-
-    if not found.is_empty() {
-      locks = press.locks_to_blame(name, ink)
-      if not locks.is_empty() { reply.add("locks keys={number_list(locks)}{line_end}") }
-    }
-
-    if spoiled is some(by_ink) {
-      for each in by_ink[ink] {
-        reply.add("spoiled {each.page} strip={each.strip + 1} density={each.density}")
-        reply.add(" {direction(each.is_light)}{line_end}")
-      }
-    }
+    found = conflicts.find(press, name, ink)
+    add_conflict_lines(edit reply, found, layout, inks.line_end(ink))
+    totals.add(found)
   }
 
-  reply.add("OK clashes={clash_count} misses={miss_count} basis={basis.name}")
-  if spoiled is some(by_ink) { reply.add(" spoiled={by_ink.sum(pages => pages.size)}") }
+  reply.add("OK clashes={totals.clashes} misses={totals.misses} basis={totals.basis.name}")
+  if totals.spoiled is some(count) { reply.add(" spoiled={count}") }
   reply
+}
+
+fn add_conflict_lines(edit reply: Text, found: Conflicts, layout: Layout, line_end: Str) {
+  for clash in found.clashes {
+    (a, b) = (layout.pages[clash.first], layout.pages[clash.second])
+    reply.add("clash {a.name} {b.name} strips={number_list(a.strips_shared_with(b))}{line_end}")
+  }
+
+  for miss in found.misses {
+    reply.add("miss {miss.page} strip={miss.strip + 1} density={miss.density}")
+    reply.add(" {direction(miss.is_light)} cause={miss.cause.name}")
+    if not miss.rivals.is_empty() { reply.add(" against={miss.rivals.join(",")}") }
+    reply.add(line_end)
+  }
+
+  if not found.locks.is_empty() { reply.add("locks keys={number_list(found.locks)}{line_end}") }
+
+  if found.spoiled is some(pages) {
+    for each in pages {
+      reply.add("spoiled {each.page} strip={each.strip + 1} density={each.density}")
+      reply.add(" {direction(each.is_light)}{line_end}")
+    }
+  }
 }
 
 fn direction(is_light: Bool) -> Str {
