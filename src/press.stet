@@ -223,9 +223,13 @@ pub fn Press.service(edit self, ink: Size, key: Size) {
 // ## Jobs
 
 // Commands name their job, so that one client can't act on another's by mistake.
-pub fn Press.job_named(self, name: Name) -> read Job {
-  if @job is some(job) and job.name == name { return job }
-  fail Refusal.no_such_job
+pub fn Press.job_named(self, name: Name) -> read Job { find_job(@job, name) }
+
+// This isn't a method, since the claims on every method couldn't cover what its caller writes.
+fn find_job(on_press: Job?, name: Name) -> edit Job fails Refusal {
+  edit job = on_press else fail Refusal.no_such_job
+  if job.name != name { fail Refusal.no_such_job }
+  job
 }
 
 // Puts a job's plates on the press, and presets the keys from its layouts.
@@ -287,9 +291,7 @@ pub fn Press.retarget(
     @sampler.in_hand is none and @retargeted_at == @printed() and not @has_given_up
   }
 
-  edit job = @job else fail Refusal.no_such_job
-  if job.name != name { fail Refusal.no_such_job }
-  job.retarget(ink, page, target, tolerance)
+  find_job(edit @job, name).retarget(ink, page, target, tolerance)
   @sampler.resample()
   @has_given_up = false
   @retargeted_at = proof_only(@printed())
@@ -448,14 +450,15 @@ fn Press.print_sheet(edit self) -> Event? {
   @wasted_in_a_row = proof_only(if is_waste { @wasted_in_a_row + 1 } else { 0 })
   if job.is_filled() { return :filled }
 
-  sample = @sampler.observe(sheet)
-  event: Event? = if @fruitless_waste >= max_fruitless_waste {
-    @has_given_up = true
-    :gave_up
-  } else {
-    @correct(try sample)
+  arrived = @sampler.observe(sheet)
+  var event: Event? = none
+  if @fruitless_waste >= max_fruitless_waste {
+    event = :gave_up
+  } else if arrived is some(sample) {
+    event = @correct(sample)
   }
 
+  @has_given_up = event == :gave_up
   if event is some(:stalled | :gave_up) {  // The next RUN tries again.
     @fruitless_waste = 0
     @wasted_in_a_row = proof_only(0)
