@@ -28,6 +28,12 @@ pub spec fn has_same_locks(before: [Key], after: [Key]) -> Bool {
     and every i in 0..before.size { after[i].is_locked == before[i].is_locked }
 }
 
+pub spec fn only_moves_free_keys(before: Blade, after: Blade) -> Bool {
+  keeps_locked_keys(before.keys, after.keys)
+    and has_same_locks(before.keys, after.keys)
+    and after.bend == before.bend
+}
+
 pub spec fn has_moved(before: [Key], after: [Key]) -> Bool {
   after.size != before.size or any i in 0..before.size { after[i].opening != before[i].opening }
 }

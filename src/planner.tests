@@ -101,7 +101,7 @@ test "a pale layout that can be printed is preset, however many keys are locked"
     if not layout.accepts(readings(film)) { missed.push(seed) }
   }
 
-  // The search isn't exhaustive (README.md). This job needs `extend` to tell trials apart by their
-  // last three openings, which would make it nine times slower.
+  // The search isn't exhaustive (README.md). This job needs the joint search to tell trials apart
+  // by their last three openings, which would make it nine times slower.
   expect missed == [5653]
 }
