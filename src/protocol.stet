@@ -24,53 +24,82 @@ pub type Request =
 
 pub fn parse(line: [u8], inks: Inks) -> Request {
   text = line.utf8() else fail Refusal.unknown
-  var words = text.words().list()
-  ink = pop_ink(edit words, inks)
-  match words {
-    ["KEYS"] => :keys
-    ["SET", key, opening] => :set(ink, parse_position(key), parse_opening(opening))
-    ["LOCK", key] => :set_lock(ink, parse_position(key), true)
-    ["UNLOCK", key] => :set_lock(ink, parse_position(key), false)
-    ["SERVICE", key] => :service(ink, parse_position(key))
-    ["JOB", name, ordered, rows] => :job(parse_name(name), parse_sheets(ordered), parse_rows(rows))
-    ["PAGE", name, row, first_strip, target, tolerance, _, ..] => :page(ink, Page {
-      name: parse_name(name),
-      row: parse_position(row),
-      first_strip: parse_position(first_strip),
-      target: parse_target(target),
-      tolerance: parse_tolerance(tolerance),
-      coverage: words[6..].map(word => parse_percent(word)),
-    })
-    ["PRESET"] => :preset
-    ["CANCEL", job] => :cancel(parse_name(job))
-    ["RUN", job, sheets] => :run(parse_name(job), parse_sheets(sheets))
-    ["TARGET", job, page, target, tolerance] => :retarget(
-      parse_name(job),
-      ink,
-      parse_name(page),
-      parse_target(target),
-      parse_tolerance(tolerance),
-    )
-    ["STATUS"] => :status
-    ["STRIPS", job] => :strips(parse_name(job))
-    ["CONFLICTS", job] => :conflicts(parse_name(job))
-    [word, ..] if is_command(word) => fail Refusal.arguments
+  all_words = text.words().list()
+  command = all_words.first() else fail Refusal.unknown
+  words = all_words[1..]
+  match command {
+    "KEYS" => without_arguments(:keys, words)
+    "SET" => {
+      (ink, [key, opening]) = split_ink(words, inks) else fail Refusal.arguments
+      :set(ink, parse_position(key), parse_opening(opening))
+    }
+    "LOCK" | "UNLOCK" => {
+      (ink, [key]) = split_ink(words, inks) else fail Refusal.arguments
+      :set_lock(ink, parse_position(key), command == "LOCK")
+    }
+    "SERVICE" => {
+      (ink, [key]) = split_ink(words, inks) else fail Refusal.arguments
+      :service(ink, parse_position(key))
+    }
+    "JOB" => {
+      [name, ordered, rows] = words else fail Refusal.arguments
+      :job(parse_name(name), parse_sheets(ordered), parse_rows(rows))
+    }
+    "PAGE" => {
+      (ink, arguments) = split_ink(words, inks)
+      :page(ink, parse_page(arguments))
+    }
+    "PRESET" => without_arguments(:preset, words)
+    "CANCEL" => :cancel(parse_lone_name(words))
+    "RUN" => {
+      [job, sheets] = words else fail Refusal.arguments
+      :run(parse_name(job), parse_sheets(sheets))
+    }
+    "TARGET" => {
+      (ink, [job, page, target, tolerance]) = split_ink(words, inks) else fail Refusal.arguments
+      :retarget(
+        parse_name(job),
+        ink,
+        parse_name(page),
+        parse_target(target),
+        parse_tolerance(tolerance),
+      )
+    }
+    "STATUS" => without_arguments(:status, words)
+    "STRIPS" => :strips(parse_lone_name(words))
+    "CONFLICTS" => :conflicts(parse_lone_name(words))
     else => fail Refusal.unknown
   }
 }
 
-// Where inks have names, a command that acts on one ends with `ink=NAME`. Takes that word off, and
-// returns the ink's position. Any other line is left as it is.
-fn pop_ink(edit words: List<Str>, inks: Inks) -> Size {
-  if not inks.are_named() { return 0 }
-  ["PAGE" | "TARGET" | "SET" | "LOCK" | "UNLOCK" | "SERVICE", ..] = words else return 0
-  name = words.pop()?.strip_prefix("ink=") else fail Refusal.arguments
-  inks.position_of(parse_name(name))
+// Where inks have names, a command that acts on one ends with `ink=NAME`. Returns the ink's
+// position, and the arguments before it.
+fn split_ink(words: [Str], inks: Inks) -> (Size, [Str]) {
+  if not inks.are_named() { return (0, words) }
+  name = words.last()?.strip_prefix("ink=") else fail Refusal.arguments
+  (inks.position_of(parse_name(name)), words[..words.size - 1])
 }
 
-fn is_command(word: Str) -> Bool {
-  word is "KEYS" | "SET" | "LOCK" | "UNLOCK" | "SERVICE" | "JOB" | "PAGE" | "PRESET" | "CANCEL"
-    | "RUN" | "TARGET" | "STATUS" | "STRIPS" | "CONFLICTS"
+fn without_arguments(take request: Request, words: [Str]) -> Request {
+  if not words.is_empty() { fail Refusal.arguments }
+  request
+}
+
+fn parse_lone_name(words: [Str]) -> Name {
+  [name] = words else fail Refusal.arguments
+  parse_name(name)
+}
+
+fn parse_page(words: [Str]) -> Page {
+  [name, row, first_strip, target, tolerance, _, ..] = words else fail Refusal.arguments
+  Page {
+    name: parse_name(name),
+    row: parse_position(row),
+    first_strip: parse_position(first_strip),
+    target: parse_target(target),
+    tolerance: parse_tolerance(tolerance),
+    coverage: words[5..].map(word => parse_percent(word)),
+  }
 }
 
 fn valid<T>(take value: T?) -> T { value else fail Refusal.bad_value }

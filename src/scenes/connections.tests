@@ -15,6 +15,19 @@ test "a line that isn't a command closes the connection, but a wrong argument do
   })
 }
 
+test "every command knows when it has the wrong number of arguments" {
+  with_small_press(() => {
+    for command in ["KEYS", "PRESET", "STATUS", "SET", "JOB", "PAGE", "RUN", "TARGET"] {
+      expect send("a", "{command} 1").starts_with("ERR arguments ")
+    }
+
+    for command in ["LOCK", "UNLOCK", "SERVICE", "CANCEL", "STRIPS", "CONFLICTS"] {
+      expect send("a", command).starts_with("ERR arguments ")
+      expect send("a", "{command} 1 1").starts_with("ERR arguments ")
+    }
+  })
+}
+
 test "an empty line and a command in lower case are unknown, and close the connection" {
   line = each("", "status")
   with_options("", () => {
