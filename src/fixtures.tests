@@ -2,6 +2,7 @@
 import random
 import ./blade { Bend, Blade, KeyCount, max_keys, Opening }
 import ./density { Density, readings }
+import ./job { Job }
 import ./layout { Layout, RowCount }
 import ./page { Name, Page, Percent, Target, Tolerance }
 import ./rollers { Rollers }
@@ -17,11 +18,12 @@ pub fn page_at(
   Page { name, row, first_strip, target, tolerance: 0.05, coverage }
 }
 
+// Fails if a client's job would be refused one of these pages.
 pub fn layout_of(strip_count: KeyCount, row_count: RowCount, pages: [Page]) -> Layout {
-  var sheet = Layout(strip_count, row_count)
-  for each in pages { sheet.add(each) }
+  var draft = Job("draft", 1, [Layout(strip_count, row_count)])
+  for each in pages { draft.add_page(0, each) }
 
-  sheet
+  draft.layouts[0]
 }
 
 // Turns the rollers until the ink has stopped changing.
@@ -60,16 +62,16 @@ fn print_at_random(take setting: Blade, take rollers: Rollers, edit rng: random.
 // Makes a layout that's known to be printable. It sets a copy of the blade at random, prints on
 // these rollers, and gives each strip a page whose target is within 0.03 of what came out.
 pub fn printable_layout(blade: Blade, seed: Int, take rollers: Rollers) -> Layout {
-  var rng = random.new(seed), sheet = Layout(blade.key_count(), 1)
+  var rng = random.new(seed), pages = List<Page>()
   print = print_at_random(blade, rollers, edit rng)
   for strip, density in print.densities {
     // A strip that's darker than any target is given to a page that accepts it all the same.
     wanted = density + Density.units(rng.below(7) - 3)
     page = page_at("p{strip}", 0, strip, wanted.clamp(0, 2.50), [print.percents[strip]])
-    sheet.add(if wanted > 2.50 { Page { ..page, tolerance: 0.40 } } else { page })
+    pages.push(if wanted > 2.50 { Page { ..page, tolerance: 0.40 } } else { page })
   }
 
-  sheet
+  layout_of(blade.key_count(), 1, pages)
 }
 
 pub type RoomyBend = Int where 20 <= it <= 1000
@@ -77,7 +79,7 @@ pub type RoomyBend = Int where 20 <= it <= 1000
 // Makes a layout in which half of the strips accept only one density, and a blade with some of its
 // keys locked. Unworn, it can print that layout, with ten steps of its bend to spare.
 pub fn exacting_job(key_count: KeyCount, bend: RoomyBend, seed: Int) -> (Blade, Layout) {
-  var rng = random.new(seed), blade = Blade(key_count, bend), sheet = Layout(key_count, 2)
+  var rng = random.new(seed), blade = Blade(key_count, bend), pages = List<Page>()
   print = print_at_random(Blade(key_count, bend - 10), Rollers(key_count, 0, 1), edit rng)
   for strip, density in print.densities {
     if rng.chance(0.1) {
@@ -87,11 +89,11 @@ pub fn exacting_job(key_count: KeyCount, bend: RoomyBend, seed: Int) -> (Blade, 
 
     for row, (target, tolerance) in colors_that_accept(density, edit rng) {
       page = page_at("p{row}-{strip}", row, strip, target, [print.percents[strip]])
-      sheet.add(Page { ..page, tolerance })
+      pages.push(Page { ..page, tolerance })
     }
   }
 
-  (blade, sheet)
+  (blade, layout_of(key_count, 2, pages))
 }
 
 // Picks targets and tolerances for a strip's two pages.
@@ -119,8 +121,9 @@ pub fn careless_job(key_count: KeyCount, bend: Bend, seed: Int) -> (Blade, Layou
   }
 
   (middle, spread) = (rng.below(251), [0, 3, 10, 40, 250][rng.below(5)])
-  var sheet = Layout(key_count, 1 + rng.below(3))
-  for row in 0..sheet.row_count {
+  row_count: RowCount = 1 + rng.below(3)
+  var pages = List<Page>()
+  for row in 0..row_count {
     var strip = rng.below(min(key_count, 3))
     while strip < key_count {
       width = 1 + rng.below(min(key_count - strip, 4))
@@ -128,12 +131,12 @@ pub fn careless_job(key_count: KeyCount, bend: Bend, seed: Int) -> (Blade, Layou
       coverage: List<Percent> =
         List.filled_by(width, _ => [0, 1, 100, 1 + rng.below(100)][min(rng.below(12), 3)])
       page = page_at("p{row}-{strip}", row, strip, target, coverage)
-      sheet.add(Page { ..page, tolerance: Density.units([0, 1, 5, 5, 10, 40][rng.below(6)]) })
+      pages.push(Page { ..page, tolerance: Density.units([0, 1, 5, 5, 10, 40][rng.below(6)]) })
       strip += width + [0, 0, 0, 1, 2, rng.below(key_count)][rng.below(6)]
     }
   }
 
-  (blade, sheet)
+  (blade, layout_of(key_count, row_count, pages))
 }
 
 // Makes a pale layout in which every strip accepts only one density, and a blade with many of its
@@ -148,7 +151,7 @@ pub fn pale_job(key_count: KeyCount, seed: Int) -> (Blade, Layout) {
     percents.push(1 + rng.below(if rng.chance(0.5) { 15 } else { 100 }))
   }
 
-  var sheet = Layout(key_count, 1)
+  var pages = List<Page>()
   coverage = percents.map(percent => F64(percent) / 100.0)
   for strip, density in readings(rollers.steady_film(setting.openings(), coverage)) {
     if rng.chance(0.4) {
@@ -156,10 +159,13 @@ pub fn pale_job(key_count: KeyCount, seed: Int) -> (Blade, Layout) {
       blade.set_lock(strip, true)
     }
 
-    sheet.add(Page { ..page_at("p{strip}", 0, strip, density, [percents[strip]]), tolerance: 0.00 })
+    pages.push(Page {
+      ..page_at("p{strip}", 0, strip, density, [percents[strip]]),
+      tolerance: 0.00,
+    })
   }
 
-  (blade, sheet)
+  (blade, layout_of(key_count, 1, pages))
 }
 
 // Returns a setting with long slopes, along which the blade is bent as far as it goes.
@@ -187,7 +193,7 @@ pub fn taut_job(
   width: Size = max_keys,
 ) -> (Blade, Layout) {
   key_count: KeyCount = rollers.film.size
-  var rng = random.new(seed), sheet = Layout(key_count, 1)
+  var rng = random.new(seed), pages = List<Page>()
   setting = taut_setting(key_count, bend, edit rng)
   (blank_share, locked_share) = ([0.0, 0.2, 0.6][rng.below(3)], [0.0, 0.0, 0.2][rng.below(3)])
   var percents: List<Percent> = List.filled_by(key_count, strip => {
@@ -215,21 +221,22 @@ pub fn taut_job(
     direction = if is_loose { 1 } else { rng.between(-1, 1) }
     tolerance = max(Density.units(hundredths), density - 2.48)
     target = (density + (tolerance - 0.02) * direction).clamp(0, 2.50)
-    sheet.add(Page { ..page_at("p{strip}", 0, strip, target, [percents[strip]]), tolerance })
+    pages.push(Page { ..page_at("p{strip}", 0, strip, target, [percents[strip]]), tolerance })
   }
 
-  (blade, sheet)
+  (blade, layout_of(key_count, 1, pages))
 }
 
 // Gives a job's last four strips, which have to be blank, the pages and locks of a careless job.
-pub fn add_careless_edge(edit blade: Blade, edit sheet: Layout, seed: Int) {
+pub fn add_careless_edge(edit blade: Blade, edit layout: Layout, seed: Int) {
   (locks, edge) = careless_job(4, blade.bend, seed)
-  start = sheet.strip_count - 4
-  for page in edge.pages.filter(page => page.row == 0) {
+  start = layout.strip_count - 4
+  pages = edge.pages.filter(page => page.row == 0).map(page => {
     strip = start + page.first_strip
-    sheet.add(Page { ..page, name: "edge{strip}", first_strip: strip })
-  }
+    Page { ..page, name: "edge{strip}", first_strip: strip }
+  })
 
+  layout = layout_of(layout.strip_count, layout.row_count, layout.pages + pages)
   for i, key in locks.keys {
     if not key.is_locked { continue }
     blade.set(start + i, key.opening) catch _ {}  // An earlier lock may refuse it.

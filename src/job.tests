@@ -10,6 +10,19 @@ test "an order is filled by good sheets alone" {
   expect (job.good, job.wasted, job.is_filled()) == (2, 2, true)
 }
 
+test "a page needs its own name and its own place on the sheet" {
+  pages = [page_at("photo", 0, 0, 1.45, [80, 60]), page_at("text", 1, 1, 1.40, [20, 10, 0])]
+  var job = Job("june", 9, [layout_of(4, 2, pages)])
+  expect job.add_page(0, page_at("ad", 2, 0, 1.40, [10])) fails :off_sheet
+  expect job.add_page(0, page_at("ad", 0, 3, 1.40, [10, 10])) fails :off_sheet
+  expect job.add_page(0, page_at("ad", 0, 1, 1.40, [10, 10])) fails :overlap
+  expect job.add_page(0, page_at("ad", 1, 0, 1.40, [10, 10])) fails :overlap
+  expect job.add_page(0, page_at("text", 0, 2, 1.40, [10, 10])) fails :duplicate
+
+  job.add_page(0, page_at("ad", 0, 2, 1.40, [10, 10]))
+  expect job.layouts[0].pages.size == 3
+}
+
 // The gown has the first two inks, the text has the second, and no page has the third.
 fn gown_and_text() -> Job {
   var job = Job("june", 9, List.filled(3, Layout(3, 2)))

@@ -30,9 +30,11 @@ pub fn Layout.check_page(self, page: Page) {
   if @pages.any(other => other.name == page.name) { fail Refusal.duplicate }
 }
 
+// This refuses nothing, since `Job.add_page` has to check a page against every ink first.
 pub fn Layout.add(edit self, take page: Page) {
-  @check_page(page)
-  if @pages.any(other => other.overlaps(page)) { fail Refusal.overlap }
+  proved require page.row < @row_count and page.end_strip() <= @strip_count
+  proved require every other in @pages { other.name != page.name and not other.overlaps(page) }
+
   @pages.push(page)
 }
 

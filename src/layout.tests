@@ -39,15 +39,3 @@ test "a new target changes only the page that it names" {
   expect layout.retarget("cover", 1.00, 0.00) fails :no_such_page
   expect layout.pages.map(page => (page.target, page.tolerance)) == [(1.45, 0.05), (1.30, 0.20)]
 }
-
-test "a page needs its own name and its own place on the sheet" {
-  var layout = photo_over_text()
-  expect layout.add(page_at("ad", 2, 0, 1.40, [10])) fails :off_sheet
-  expect layout.add(page_at("ad", 0, 3, 1.40, [10, 10])) fails :off_sheet
-  expect layout.add(page_at("ad", 0, 1, 1.40, [10, 10])) fails :overlap
-  expect layout.add(page_at("ad", 1, 0, 1.40, [10, 10])) fails :overlap
-  expect layout.add(page_at("text", 0, 2, 1.40, [10, 10])) fails :duplicate
-
-  layout.add(page_at("ad", 0, 2, 1.40, [10, 10]))
-  expect layout.pages.size == 3
-}
