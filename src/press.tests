@@ -23,6 +23,9 @@ fn Press.run(edit self, limit: Size) -> List<Event> {
   events
 }
 
+// The rollers are private, so this is the only way for another module's test to see them.
+pub fn rollers_of(press: Press, ink: Size) -> Rollers { press.rollers[ink] }
+
 test "if some setting of the worn keys prints a job, the press finds it" (
   seed: u32,
   bend: Bend,
@@ -393,109 +396,4 @@ test "samples that are good in only one ink don't keep the press from giving up"
   }
 
   expect press.run(181) == [:gave_up] and press.job?.wasted == 2000
-}
-
-type Position = Int where 0 <= it < 4
-type Stretch = Int where 1 <= it <= 400
-type Hundredths = Int where 120 <= it <= 160
-
-type Action =
-  | set(Position, Opening)
-  | set_lock(Position, Bool)
-  | service(Position)
-  | enrich(Hundredths)
-  | new_job
-  | print(Stretch)
-
-// What someone standing at the press would have written down. It uses none of the press's counts.
-type Logbook {
-  target: Int = 140,
-  sheets: List<List<Density>> = [],
-  last_change: Int = 0,
-  last_retarget: Int = 0,
-  good: Int = 0,
-}
-
-const photo_copies = 3000
-
-fn photo_job() -> Job {
-  Job("june", photo_copies, [layout_of(4, 1, [page_at("photo", 0, 0, 1.40, [90, 60, 0, 5])])])
-}
-
-fn Logbook.watch_one_sheet(edit self, edit press: Press) {
-  before = copy press.blades[0]
-  event = press.print(1)
-  if @good == photo_copies {
-    expect event == :filled and press.printed() == @sheets.size and press.blades[0] == before
-    return
-  }
-
-  densities = copy (press.last_sheet else panic("a sheet was printed")).densities[0]
-  if [0, 1, 3].all(strip => (densities[strip].units - @target).abs() <= 5) { @good += 1 }
-  @sheets.push(densities)
-  if press.blades[0] == before { return }
-
-  some(:corrected(sample, _)) = event else panic("the keys moved without a correction")
-  expect sample > @last_change + 150 and sample > @last_retarget
-
-  // The sample is the one that the new openings came from, and waiting longer would have shown
-  // the same color.
-  layout = press.job_named("june").layouts[0]
-  measured = @sheets[sample - 1]
-  expect press.blades[0] == plan_correction(before, layout, measured).blade
-  var rollers = copy press.rollers[0]
-  for _ in 0..300 { rollers.turn(before.openings(), layout.coverage()) }
-  for strip, density in readings(rollers.film) { expect (density - measured[strip]).abs() <= 0.01 }
-
-  @last_change = @sheets.size
-}
-
-test "whatever the operator does, an onlooker sees the rules kept" (
-  actions: List<Action>,
-  wear: Wear,
-  delay: Delay,
-) {
-  var press = Press([Blade(4, 150)], [Rollers(4, wear, 1)], delay), log = Logbook {}
-  var is_worn = [wear > 0; 4]
-  press.preset(photo_job())
-  for action in actions {
-    before = copy press.blades[0]
-    match action {
-      :set(key, opening) => {
-        press.set_key(0, key, opening) catch :locked {}
-        if press.blades[0] != before { log.last_change = log.sheets.size }
-      }
-      :set_lock(key, is_locked) => press.set_lock(0, key, is_locked)
-      :service(key) => {
-        press.service(0, key)
-        if replace(edit is_worn[key], false) { log.last_change = log.sheets.size }
-      }
-      :enrich(target) => {
-        press.retarget("june", 0, "photo", Density.units(target), 0.05)
-        log.target = target
-        log.last_retarget = log.sheets.size
-      }
-      :new_job => {
-        _ = press.cancel("june")
-        press.preset(photo_job())
-        log = Logbook {}
-      }
-      :print(sheets) => for _ in 0..sheets { log.watch_one_sheet(edit press) }
-    }
-
-    openings = press.blades[0].openings()
-    for i in 1..4 { expect (openings[i] - openings[i - 1]).abs() <= 150 }
-    for i, key in before.keys { expect not key.is_locked or openings[i] == key.opening }
-
-    job = press.job_named("june")
-    expect job.good == log.good and job.wasted == log.sheets.size - log.good
-  }
-}
-
-test "an onlooker sees nothing printed once the order is filled" {
-  var press = Press([Blade(4, 150)], [Rollers(4, 0, 1)], 1), log = Logbook {}
-  press.preset(photo_job())
-  for _ in 0..photo_copies + 500 { log.watch_one_sheet(edit press) }
-
-  expect log.good == photo_copies and press.job?.good == photo_copies
 }
