@@ -27,18 +27,16 @@ pub fn layout_of(strip_count: KeyCount, row_count: RowCount, pages: [Page]) -> L
 }
 
 // Turns the rollers until the ink has stopped changing.
-pub fn settled_film(take rollers: Rollers, openings: [Opening], layout: Layout) -> List<F64> {
-  coverage = layout.coverage()
+pub fn settled_film(take rollers: Rollers, openings: [Opening], coverage: [F64]) -> List<F64> {
   for _ in 0..300 { rollers.turn(openings, coverage) }
 
   copy rollers.film
 }
 
-fn settled_densities(take rollers: Rollers, setting: Blade, percents: [Percent]) -> List<Density> {
-  (openings, coverage) = (setting.openings(), percents.map(percent => F64(percent) / 100.0))
-  for _ in 0..300 { rollers.turn(openings, coverage) }
+fn shares_of(percents: [Percent]) -> List<F64> { percents.map(percent => F64(percent) / 100.0) }
 
-  readings(rollers.film)
+fn settled_densities(take rollers: Rollers, setting: Blade, percents: [Percent]) -> List<Density> {
+  readings(settled_film(rollers, setting.openings(), shares_of(percents)))
 }
 
 // A sheet that was printed with random coverage, at a random setting of the keys.
@@ -152,7 +150,7 @@ pub fn pale_job(key_count: KeyCount, seed: Int) -> (Blade, Layout) {
   }
 
   var pages = List<Page>()
-  coverage = percents.map(percent => F64(percent) / 100.0)
+  coverage = shares_of(percents)
   for strip, density in readings(rollers.steady_film(setting.openings(), coverage)) {
     if rng.chance(0.4) {
       blade.set(strip, setting.keys[strip].opening)

@@ -112,7 +112,7 @@ test "bleed isn't blamed on a press with one key, whose steps skip a pale densit
 type Trial { layout: Layout, blade: Blade, film: List<F64> }
 
 fn Trial.new(take layout: Layout, take blade: Blade) -> Trial {
-  film = settled_film(Rollers(blade.key_count(), 0, 1), blade.openings(), layout)
+  film = settled_film(Rollers(blade.key_count(), 0, 1), blade.openings(), layout.coverage())
   Trial { layout, blade, film }
 }
 
@@ -185,7 +185,7 @@ fn Trial.side_effects(self, miss: Miss) -> List<F64> {
     if is_dragged { 1 } else { 0 }
   })
 
-  gains = settled_film(Rollers(@film.size, 0, 1), moves, @layout)
+  gains = settled_film(Rollers(@film.size, 0, 1), moves, @layout.coverage())
   gains.map(gain => gain / gains[miss.strip])
 }
 
@@ -268,8 +268,8 @@ fn expect_worn_forecast(key_count: SomeKeys, bend: Bend, wear: Wear, seed: Int, 
     key_count,
     i => (forecast.blade.keys[i].opening - press.blades[0].keys[i].opening).abs(),
   )
-  moved_ink = settled_film(Rollers(key_count, 0, 1), moves, layout)
-  for strip, film in settled_film(worn, forecast.blade.openings(), layout) {
+  moved_ink = settled_film(Rollers(key_count, 0, 1), moves, layout.coverage())
+  for strip, film in settled_film(worn, forecast.blade.openings(), layout.coverage()) {
     // The sample itself may be off by one reading.
     sampled = to_float(sample.densities[0][strip])
     unread = film_for(sampled + 0.0099) - film_for(sampled)

@@ -130,7 +130,11 @@ fn Onlooker.expect_correction(
 
     // Waiting longer would have shown the same color, on the press's rollers as on these.
     expect rollers_of(press, ink) == fountain.rollers
-    for strip, film in settled_film(fountain.rollers, before[ink].openings(), fountain.layout) {
+    for strip, film in settled_film(
+      fountain.rollers,
+      before[ink].openings(),
+      fountain.layout.coverage(),
+    ) {
       expect (reading(film) - measured[strip]).abs() <= 0.01
     }
   }

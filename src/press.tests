@@ -23,6 +23,24 @@ fn Press.run(edit self, limit: Size) -> List<Event> {
   events
 }
 
+// Presets the layout with loose pages, prints some sheets, and only then gives the pages their own
+// colors. A loose page has the widest tolerance, and `loose_target` if there is one.
+fn Press.send_targets_late(
+  edit self,
+  layout: Layout,
+  ordered: job.SheetCount,
+  loose_target: Target?,
+  after_sheets: Size,
+) {
+  loose = layout.pages.map(page => {
+    Page { ..page, target: loose_target else page.target, tolerance: 0.40 }
+  })
+
+  @preset(Job("june", ordered, [layout_of(layout.strip_count, layout.row_count, loose)]))
+  _ = @run(after_sheets)
+  for page in layout.pages { @retarget("june", 0, page.name, page.target, page.tolerance) }
+}
+
 // The rollers are private, so this is the only way for another module's test to see them.
 pub fn rollers_of(press: Press, ink: Size) -> Rollers { press.rollers[ink] }
 
@@ -45,13 +63,7 @@ test "an unworn press reaches any new targets that it can print, however exactin
 ) {
   (blade, layout) = exacting_job(12, bend, Int(seed))
   var press = Press([blade], [Rollers(12, 0, 1)], delay)
-  loose = layout.pages.map(page => Page { ..page, target: 1.40, tolerance: 0.40 })
-  press.preset(Job("june", 1000, [layout_of(12, 2, loose)]))
-  _ = press.run(300)
-  for page in layout.pages {
-    press.retarget("june", 0, page.name, page.target, page.tolerance)
-  }
-
+  press.send_targets_late(layout, 1000, loose_target: 1.40, after_sheets: 300)
   expect layout.accepts(press.forecast("june", 0).densities)
   events = press.run(3000)
   expect events.last() == :filled
@@ -98,12 +110,7 @@ fn fills_taut_job(
   (blade, layout) = taut_job(unworn, bend, seed)
   var press = Press([blade], [unworn], delay)
   if are_targets_late {
-    loose = layout.pages.map(page => Page { ..page, target: 1.40, tolerance: 0.40 })
-    press.preset(Job("june", 400, [layout_of(key_count, 1, loose)]))
-    _ = press.run(260)
-    for page in layout.pages {
-      press.retarget("june", 0, page.name, page.target, page.tolerance)
-    }
+    press.send_targets_late(layout, 400, loose_target: 1.40, after_sheets: 260)
   } else {
     press.preset(Job("june", 200, [layout]))
   }
@@ -180,7 +187,7 @@ fn locked_job(seed: Int, wear: Wear, delay: Delay) -> (Press, Layout) {
   }
 
   var pages = List.filled_by(4, i => page_at("p{i}", 0, i, 1.40, [1 + rng.below(10)]))
-  settled = readings(settled_film(rollers, blade.openings(), layout_of(4, 1, pages)))
+  settled = readings(settled_film(rollers, blade.openings(), layout_of(4, 1, pages).coverage()))
   for i, density in settled {
     tolerance = Density.units(rng.below(6))
     target = if rng.chance(0.5) { density + tolerance } else { density - tolerance }
@@ -208,13 +215,7 @@ test "a job that the keys print where they are is never stopped, or reported as 
 test "nor is it reported as a miss if its targets arrive while it's being printed" {
   (idle, layout) = locked_job(each(0..100), 0, 30)
   var press = copy idle
-  loose = layout.pages.map(page => Page { ..page, tolerance: 0.40 })
-  press.preset(Job("june", 500, [layout_of(4, 1, loose)]))
-  _ = press.run(each(160, 190, 260))
-  for page in layout.pages {
-    press.retarget("june", 0, page.name, page.target, page.tolerance)
-  }
-
+  press.send_targets_late(layout, 500, loose_target: none, after_sheets: each(160, 190, 260))
   expect misses.find(layout, press.forecast("june", 0)) == []
   expect press.run(1000) == [:filled]
 }
@@ -303,7 +304,8 @@ test "any job that's left alone is filled or stops, and so is each new try" (
 
     // After a stall, waiting wouldn't have helped, and the client can find out why.
     if ending == :stalled {
-      settled = readings(settled_film(press.rollers[0], press.blades[0].openings(), layout))
+      settled =
+        readings(settled_film(press.rollers[0], press.blades[0].openings(), layout.coverage()))
       expect not layout.accepts(settled)
       expect clashes.find(layout) != [] or misses.find(layout, press.forecast("june", 0)) != []
     }
