@@ -294,7 +294,7 @@ test "on any layout, every sheet is counted fairly and every correction is from 
 
 type SeveralInks = Int where 2 <= it <= 3
 
-test "so it is with several inks, and each is corrected as it would be alone" (
+test "in several inks, sheets are counted fairly and each ink is corrected as it would be alone" (
   shift: Shift,
   ink_count: SeveralInks,
   key_count: KeyCount,

@@ -128,8 +128,8 @@ test "an unworn press fills any job that has 0.02 to spare, wherever its keys we
   expect fills_taut_job(key_count, bend, delay, Int(seed), are_targets_late)
 }
 
-// Only about one of these in a thousand can trap a search that goes downhill.
-test "so it does with thousands of such jobs, on a narrow press" {
+// Only about one such job in a thousand can trap a search that goes downhill.
+test "a narrow, unworn press fills each of thousands of jobs that have 0.02 to spare" {
   set_time_limit(120s)
   are_targets_late = each(false, true)
   var unfilled = List<Int>()
@@ -164,7 +164,7 @@ test "no page with 0.02 to spare is listed because of pages that are out of reac
   expect not blames_far_strip(bend, Int(seed))
 }
 
-test "nor is one in hundreds of such jobs, with the usual bend" {
+test "in hundreds of jobs with the usual bend, no good page is listed because of far ones" {
   set_time_limit(120s)
   var blamed = List<Int>()
   for seed in 0..300 {
@@ -212,7 +212,7 @@ test "a job that the keys print where they are is never stopped, or reported as 
   expect press.run(500) == [:filled]
 }
 
-test "nor is it reported as a miss if its targets arrive while it's being printed" {
+test "a job that the keys print where they are has no miss, even if its targets arrive late" {
   (idle, layout) = locked_job(each(0..100), 0, 30)
   var press = copy idle
   press.send_targets_late(layout, 500, loose_target: none, after_sheets: each(160, 190, 260))

@@ -94,7 +94,7 @@ test "the slowest change, draining a flooded blank strip, is over once it has se
   expect reading(rollers.film[0]) == 0.00
 }
 
-test "and it has less than a ten-thousandth of a reading to go once it's at rest" {
+test "a draining strip has less than a ten-thousandth of a reading to go once it's at rest" {
   var rollers = Rollers { ..Rollers(1, 0, 1), feed_factors: [1.25] }
   rollers.run([1000], [0.0], 1000)
   rollers.run([0], [0.0], rest_sheets)

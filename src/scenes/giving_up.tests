@@ -78,7 +78,7 @@ test "after giving up, CONFLICTS lists each page and strip that was out on the l
   })
 }
 
-test "that lasts until the next sheet, target or job" {
+test "spoiled pages are only listed until the next sheet, target or job" {
   requests = each(
     "RUN j 1",
     "TARGET j top 1.41 0.05 ink=cyan",

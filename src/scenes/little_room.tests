@@ -133,7 +133,7 @@ test "a loose photograph is brought just inside its limit, by keys three strips 
   })
 }
 
-test "so is a loose photograph beside strict text at the edge of a narrow press" {
+test "a loose photograph beside strict text is filled at the edge of a narrow press" {
   with_small_press(() => {
     expect_row_filled(["text 1 1 1.14 0.02 10", "photo 1 2 2.10 0.10 4"])
   })
