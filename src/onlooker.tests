@@ -130,13 +130,8 @@ fn Onlooker.expect_correction(
 
     // Waiting longer would have shown the same color, on the press's rollers as on these.
     expect rollers_of(press, ink) == fountain.rollers
-    for strip, film in settled_film(
-      fountain.rollers,
-      before[ink].openings(),
-      fountain.layout.coverage(),
-    ) {
-      expect (reading(film) - measured[strip]).abs() <= 0.01
-    }
+    settled = settled_film(fountain.rollers, before[ink].openings(), fountain.layout.coverage())
+    for strip, film in settled { expect (reading(film) - measured[strip]).abs() <= 0.01 }
   }
 }
 
