@@ -15,7 +15,7 @@ Each holds for every ink.
 6. A job that can't be printed stops, and doesn't waste paper without end.
 7. On an unworn press, if the blade and the locks allow a setting with 0.02 to spare in every strip, my job is filled and has no miss, wherever the keys were left.
    - Nor are such pages listed because of other pages that are too far away for the ink or the blade to reach. Pages are out of reach if the one can be given its color without putting the other out. A page that misses anyway has no say in a strip that's more than six away.
-   - Where the blade, the locks and the keys' travel leave room, my job isn't reported as a miss or left unfilled merely because a strip accepts only one density. The exception is the rare false miss, within the limit that README.md gives under "Strips that accept only one density".
+   - Where the blade, the locks and the keys' travel leave room, my job isn't reported as a miss or left unfilled merely because a strip accepts only one density. The exception is the rare false miss, within the limit that README.md gives under "When a job may stall, give up or be wrongly forecast".
 8. `SET`, `LOCK`, `UNLOCK` and `TARGET` for one ink change no key, lock or target of another.
 9. A serviced key feeds as an unworn one does, in this job and in every later one. `SERVICE` changes no opening, lock, target or count, and no other key's wear, in any ink.
 10. Straight after `gave_up`, `CONFLICTS` always names a page.
@@ -27,13 +27,11 @@ Each holds for every ink.
 - A `PAGE` line with several faults gets the first of `off_sheet`, `duplicate`, `mismatch` and `overlap`.
 - `TARGET` gets `ERR no_such_page` only if the job has no such page in any ink. A page that was given an ink with no coverage still has that ink.
 - An ink's keys are left alone while its samples are within tolerance, even if they're off the target.
-- A color that's just 0.01 out only stalls on a sample more than 300 sheets past the last move or repair of any ink's key. So such a job may waste more sheets before it stalls than that ink would alone.
 - A key that's set by hand will be corrected like any other, unless it's locked.
 - Where pages clash, the press aims halfway between their limits. Every such sheet is waste.
 - Where no setting suits every strip, a strip that's stricter than ± 0.05 pulls on its neighbors no harder than one of ± 0.05. A looser strip gives way first, and may be the one that's reported as a miss.
 - A strip that this would leave out of tolerance is still saved, if some setting puts it 0.01 inside its limits without spoiling a good strip, or worsening a miss within six strips. A miss that's further away may get worse. Strips are saved from left to right.
 - A page is named after `against` if it's in the nearest inked strip to either side, and is off the other way by over half its tolerance. It has to be within six strips of the miss, or of a key that the blade would drag along.
-- After `stalled` or `gave_up`, another `RUN` tries again, and wastes more sheets if nothing has changed.
 - Locks, openings and the ink on the rollers carry over from one job to the next. The rollers are clean when the server starts.
 - Every strip is measured, even a blank one, as if the sheet had a color bar. Measuring a sample doesn't spoil it.
 - A `RUN` may go on after its client disconnects. `STATUS` has the counts, and `CANCEL` stops it.
