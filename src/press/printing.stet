@@ -83,7 +83,11 @@ pub fn Press.print(edit self, limit: Size) -> Event? {
   if @is_filled() { return :filled }
   for done in 0..limit {
     invariant has_counted_sheets(old self, self) and @printed() == old @printed() + done
+
+    // A correction ends the loop, so no key has moved yet.
     invariant @blades == old @blades and @sampler.changed_at == old @sampler.changed_at
+
+    // So does a stop, so all the waste so far is carried forward.
     invariant has_bounded_waste(old self, self, none)
 
     if @print_sheet() is some(event) { return event }
